@@ -1,0 +1,33 @@
+// The federation's secret, and the scores that it gives to stations.
+//
+// Scores are part of what stations agree on, so how they're worked out must never change.
+import codec
+import siphash
+
+// The field is private, so a key can't be printed or logged by accident.
+pub type SharedKey { bytes: [u8; 16] }
+
+// The bytes should be random, since whoever can guess them can predict every winner.
+pub fn SharedKey.new(bytes: [u8; 16]) -> SharedKey { SharedKey { bytes } }
+
+// Reads a key from exactly 32 hex digits, in either case. Returns none for any other text.
+pub fn SharedKey.from_hex(text: Str) -> SharedKey? {
+  bytes = try codec.from_hex(text)
+  if bytes.size != 16 { return none }
+  var key = SharedKey { bytes: [0; 16] }
+  key.bytes.copy_from(bytes)
+  key
+}
+
+// Scores the stations for one pass. A pass's id is hashed once, however many stations see it.
+pub type PassKey { bytes: [u8; 16] }
+
+pub fn PassKey.new(key: SharedKey, pass_id: Str) -> PassKey {
+  var bytes = [u8(0); 16]
+  bytes.store_le64(0, siphash.siphash(key.bytes, pass_id))
+  bytes.store_le64(8, siphash.siphash(key.bytes, bytes[..8]))
+  PassKey { bytes }
+}
+
+// A score depends on no other station, which is why removing one leaves the rest in their order.
+pub fn PassKey.score(self, station: Str) -> u64 { siphash.siphash(@bytes, station) }
