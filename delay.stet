@@ -21,7 +21,7 @@ const steps = 1 << 24
 // A delay at the end of a segment, in units of 2^-32.
 type Knot = Int where 0 <= it <= 1 << 32
 
-const knots: [Knot; segments + 1] = arrays.filled_by(i => knot(i))
+const knots: [Knot; segments + 1] = arrays.filled_by(i => knot(i) else panic("a knot is too large"))
 
 pub fn delay_of(score: u64) -> Delay {
   odd_score = score | 1  // 0 has no logarithm.
@@ -35,10 +35,14 @@ pub fn delay_of(score: u64) -> Delay {
 
 // Returns log2(2 * segments / (segments + index)), rounded down. Squaring a number doubles its
 // logarithm, so each squaring reveals one more bit. This only runs while the package is built.
-fn knot(index: Int) -> Knot {
+fn knot(index: Int) -> Knot? {
+  require 0 <= index <= segments
+
   one: i128 = 1 << 62
   var number = one * 2 * segments / (segments + index), bits = 0
   for _ in 0..=32 {
+    invariant 0 <= number < 4 * one
+
     bits *= 2
     if number >= 2 * one {
       bits += 1
@@ -48,5 +52,5 @@ fn knot(index: Int) -> Knot {
     number = number * number / one
   }
 
-  bits
+  Knot.of(bits)
 }

@@ -6,9 +6,16 @@ must be proved
 must not panic
 must terminate
 
-import ./shared_key
+import ./shared_key { PassKey }
+import ./ticket { Ticket, draw, ranks_before }
 
 pub type SharedKey = shared_key.SharedKey
+
+// Every station has to describe a pass in the same way. So make its id from what they all agree on,
+// such as a catalog number and an orbit number, and not from one station's own rise time.
+// `visible_to` names the stations that can see it, in any order. Repeats make no difference, and
+// nor do names that aren't on the roster.
+pub data Pass { id: Text, visible_to: List<Text> }
 
 // The federation's stations, and their capacity weights. Names are compared byte for byte.
 pub type Roster { weights: Map<Text, u64> }
@@ -62,6 +69,55 @@ pub fn Roster.remove(edit self, station: Str) fails RosterError {
   claim @matches_apart_from(old self, station)
 
   if @weights.swap_remove(station) is none { fail :not_listed(station) }
+}
+
+// Returns the station that takes the pass, or none if no station on the roster can see it.
+pub fn Roster.winner(self, key: SharedKey, pass: Pass) -> Str? {
+  claim never allocates
+  claim (result is none) == every name in pass.visible_to { @weight(name) is none }
+  claim if result is some(station) { @is_first(key, pass.id, pass.visible_to, station) }
+  claim if result is some(station) {
+    pass.visible_to.has(station) and @weight(station) is not none
+  }
+
+  // A station with zero weight only wins if no station that can see the pass has any.
+  claim if result is some(station) and @weight(station) == 0 {
+    every name in pass.visible_to { (@weight(name) else 0) == 0 }
+  }
+
+  pass_key = PassKey(key, pass.id)
+  var best: Ticket? = none
+  for at, station in pass.visible_to {
+    invariant (best is none) == every name in pass.visible_to[..at] { @weight(name) is none }
+    invariant if best is some(leader) {
+      @weight(leader.station) == leader.weight
+        and leader == draw(pass_key, leader.station, leader.weight)
+        and @is_first(key, pass.id, pass.visible_to[..at], leader.station)
+    }
+
+    weight = @weight(station) else continue
+    entry = draw(pass_key, station, weight)
+    if best is some(leader) and not entry.beats(leader) { continue }
+    best = entry
+  }
+
+  best?.station
+}
+
+// The question that a station asks, with its own name, before it tracks a pass.
+pub fn Roster.wins(self, key: SharedKey, pass: Pass, station: Str) -> Bool {
+  @winner(key, pass) == station
+}
+
+// Whether a station is both on the roster and among `names`, and comes before every other that is.
+pub spec fn Roster.is_first(self, key: SharedKey, id: Str, names: [Text], station: Str) -> Bool {
+  pass_key = PassKey(key, id)
+  weight = @weight(station) else return false
+  names.has(station) and every rival in names {
+    if rival != station and @weight(rival) is some(rival_weight) {
+      ranks_before(draw(pass_key, station, weight), draw(pass_key, rival, rival_weight))
+    }
+  }
 }
 
 // Whether two rosters say the same of every station but this one.

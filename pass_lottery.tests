@@ -22,3 +22,81 @@ test "a refused edit changes nothing" {
 
 expect "{RosterError.already_listed("kiruna")}" == "kiruna is already on the roster"
 expect "{RosterError.not_listed("kiruna")}" == "kiruna isn't on the roster"
+
+const key = SharedKey([0, 1, 2, 3, 4, 5, 6, 7, 8, 9, 10, 11, 12, 13, 14, 15])
+
+fn orbit(number: Int, visible_to: [Text]) -> Pass { Pass { id: "25544/{number}", visible_to } }
+
+// Counts the passes that each station takes, out of a series that they can all see.
+fn tally(stations: [(Str, u64)], passes: Int) -> Map<Text, Int> {
+  roster = roster_of(stations)
+  var wins = Map<Text, Int>(), pass = orbit(0, stations.map(((name, _)) => "{name}"))
+  for number in 0..passes {
+    pass.id = "25544/{number}"
+    wins.increment(roster.winner(key, pass) else panic("every station can see the pass"))
+  }
+
+  wins
+}
+
+// These came from a separate implementation. If they change, old and new stations will disagree.
+test "winners are the same in every version" {
+  stations: [(Str, u64); 6] = [("a", 1), ("b", 2), ("c", 3), ("d", 0), ("e", 0), ("f", 2)]
+  var winners = ""
+  for number in 0..64 {
+    var visible_to = List<Text>()
+    for bit, (name, _) in stations {
+      if (number >> bit) % 2 == 1 { visible_to.push(name) }
+    }
+
+    winners.add(roster_of(stations).winner(key, orbit(number, visible_to)) else "-")
+  }
+
+  expect winners == "-abacacadabbcccceabaccccdabacabbffbbcfbbfffafcbbfffbccbcffbbcccf"
+  expect tally(stations, 20_000)
+    == Map.of_pairs([("a", 2445), ("b", 5000), ("c", 7579), ("f", 4976)])
+}
+
+test "nobody takes a pass that no station on the roster can see" {
+  roster = roster_of([("kiruna", 3)])
+  expect roster.winner(key, orbit(1, [])) is none
+  expect roster.winner(key, orbit(1, ["Kiruna", "retired"])) is none
+  expect not roster.wins(key, orbit(1, ["retired"]), each("kiruna", "retired"))
+  expect Roster().winner(key, orbit(1, ["kiruna"])) is none
+}
+
+test "a station of zero weight takes a pass when the others can't see it" {
+  roster = roster_of([("kiruna", 1), ("standby", 0)])
+  expect roster.wins(key, orbit(1, ["standby"]), "standby")
+  expect tally([("standby", 0), ("kiruna", 1)], 1000) == Map.of_pairs([("kiruna", 1000)])
+}
+
+// A fair lottery strays by more than four standard deviations about once in 16,000 tries.
+fn expect_share(wins: Int, passes: Int, share: F64) {
+  expected = F64(passes) * share
+  expect (F64(wins) - expected).abs() <= 4.0 * (expected * (1.0 - share)).sqrt()
+}
+
+test "stations share passes in proportion to their weights" {
+  weights: List<u64> = each(
+    [1, 1],
+    [2, 1],
+    [1, 2, 3, 4, 0],
+    [999, 1],
+    [5, 1, 1, 1, 1, 1, 1, 1, 1, 1, 1],
+    [0xffff_ffff_ffff_ffff, 0x5555_5555_5555_5555, 1],
+  )
+
+  names = List.filled_by(weights.size, i => "station-{i}")
+  wins = tally(List.filled_by(weights.size, i => (names[i][..], weights[i])), 30_000)
+  var total = 0.0
+  for weight in weights { total += F64(weight) }
+  for i, name in names {
+    expect_share(wins.get(name) else 0, 30_000, F64(weights[i]) / total)
+  }
+}
+
+test "stations that all have zero weight share passes evenly" {
+  wins = tally([("a", 0), ("b", 0), ("c", 0)], 9000)
+  for name in ["a", "b", "c"] { expect_share(wins[name], 9000, 1.0 / 3.0) }
+}

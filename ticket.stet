@@ -5,7 +5,8 @@ import ./shared_key { PassKey }
 
 pub data Ticket { station: Str, weight: u64, score: u64, delay: Delay }
 
-pub fn Ticket.draw(key: PassKey, station: Str, weight: u64) -> Ticket {
+pub fn draw(key: PassKey, station: Str, weight: u64) -> Ticket {
+  from station
   claim result.station == station and result.weight == weight
 
   score = key.score(station)
