@@ -1,0 +1,65 @@
+// The rules that compare several calls. This file is only here for its proofs, and the package's
+// users can't import it.
+import ./pass_lottery { Pass, Roster, SharedKey }
+
+// Two stations agree, however each of them built its roster or listed who can see the pass. They
+// even agree if their rosters differ, so long as it's only in stations that can't see it.
+pub proof fn stations_agree(key: SharedKey, ours: Roster, theirs: Roster, pass: Pass, same: Pass) {
+  require pass.id == same.id
+  require every name: Text { pass.visible_to.has(name) == same.visible_to.has(name) }
+  require every name in pass.visible_to { ours.weight(name) == theirs.weight(name) }
+
+  claim ours.winner(key, pass) == theirs.winner(key, same)
+}
+
+// When each station asks about itself, no pass is tracked twice, and none is dropped.
+pub proof fn exactly_one_station_acts(key: SharedKey, roster: Roster, pass: Pass, a: Str, b: Str) {
+  claim if roster.wins(key, pass, a) and roster.wins(key, pass, b) { a == b }
+  claim if roster.wins(key, pass, a) { pass.visible_to.has(a) and roster.weight(a) is not none }
+  claim roster.wins(key, pass, a) == (roster.winner(key, pass) == a)
+  claim if pass.visible_to.has(a) and roster.weight(a) is not none {
+    roster.winner(key, pass) is some(winner) and roster.wins(key, pass, winner)
+  }
+}
+
+// A retired station wins nothing, and every pass that it didn't hold keeps its winner.
+pub fn remove_moves_only_its_passes(key: SharedKey, edit roster: Roster, station: Str, pass: Pass) {
+  spec before = (old roster).winner(key, pass)
+
+  claim roster.winner(key, pass) != station
+  claim if before != station { roster.winner(key, pass) == before }
+
+  roster.remove(station)
+}
+
+// A new station takes passes from the others, but none moves between them.
+pub fn add_moves_passes_only_to_it(
+  key: SharedKey,
+  edit roster: Roster,
+  station: Str,
+  weight: u64,
+  pass: Pass,
+) {
+  spec before = (old roster).winner(key, pass)
+
+  claim roster.winner(key, pass) == before or roster.winner(key, pass) == station
+
+  roster.add(station, weight)
+}
+
+// A change of weight only moves passes to or from that station.
+pub fn set_weight_moves_only_its_passes(
+  key: SharedKey,
+  edit roster: Roster,
+  station: Str,
+  weight: u64,
+  pass: Pass,
+) {
+  spec before = (old roster).winner(key, pass)
+
+  claim roster.winner(key, pass) == before
+    or roster.winner(key, pass) == station
+    or before == station
+
+  roster.set_weight(station, weight)
+}
