@@ -6,10 +6,13 @@ must be proved
 must not panic
 must terminate
 
+import ./delay
 import ./shared_key { PassKey }
-import ./ticket { Ticket, draw, ranks_before }
+import ./ticket { draw, ranks_before }
 
 pub type SharedKey = shared_key.SharedKey
+pub type Ticket = ticket.Ticket
+pub type Delay = delay.Delay
 
 // Every station has to describe a pass in the same way. So make its id from what they all agree on,
 // such as a catalog number and an orbit number, and not from one station's own rise time.
@@ -73,6 +76,7 @@ pub fn Roster.remove(edit self, station: Str) fails RosterError {
 
 // Returns the station that takes the pass, or none if no station on the roster can see it.
 pub fn Roster.winner(self, key: SharedKey, pass: Pass) -> Str? {
+  from pass
   claim never allocates
   claim (result is none) == every name in pass.visible_to { @weight(name) is none }
   claim if result is some(station) { @is_first(key, pass.id, pass.visible_to, station) }
@@ -107,6 +111,42 @@ pub fn Roster.winner(self, key: SharedKey, pass: Pass) -> Str? {
 // The question that a station asks, with its own name, before it tracks a pass.
 pub fn Roster.wins(self, key: SharedKey, pass: Pass, station: Str) -> Bool {
   @winner(key, pass) == station
+}
+
+// Returns a ticket for each station on the roster that can see the pass, with the winner's first.
+// Each of the rest would win if those above it were retired. When two stations disagree, their
+// standings show why: a missing station, another weight, or other scores, which mean another key
+// or pass id.
+pub fn Roster.standings(self, key: SharedKey, pass: Pass) -> List<Ticket> {
+  from pass
+  claim result.first()?.station == @winner(key, pass)
+
+  pass_key = PassKey(key, pass.id)
+  var tickets = List<Ticket>()
+  for at, station in pass.visible_to {
+    invariant tickets.size <= at
+    invariant every entry in tickets {
+      pass.visible_to.has(entry.station)
+        and @weight(entry.station) == entry.weight
+        and entry == draw(pass_key, entry.station, entry.weight)
+    }
+
+    invariant every name in pass.visible_to[..at] {
+      if @weight(name) is some(listed) { tickets.has(draw(pass_key, name, listed)) }
+    }
+
+    weight = @weight(station) else continue
+    tickets.push(draw(pass_key, station, weight))
+  }
+
+  proof ticket.can_be_sorted(tickets)
+  tickets.sort_with((a, b) => a.beats(b))
+  prove every entry in tickets { not ranks_before(entry, tickets[0]) }
+  prove if tickets.size > 0 { @is_first(key, pass.id, pass.visible_to, tickets[0].station) }
+  prove tickets.first()?.station == @winner(key, pass)
+  proof ticket.dedup_keeps_the_first(tickets)
+  tickets.dedup()
+  tickets
 }
 
 // Whether a station is both on the roster and among `names`, and comes before every other that is.

@@ -100,3 +100,17 @@ test "stations that all have zero weight share passes evenly" {
   wins = tally([("a", 0), ("b", 0), ("c", 0)], 9000)
   for name in ["a", "b", "c"] { expect_share(wins[name], 9000, 1.0 / 3.0) }
 }
+
+test "the standings say who takes over as each winner retires" (number: Int) {
+  var roster = roster_of([("a", 1), ("b", 2), ("c", 0), ("d", 0), ("unseeing", 9)])
+  pass = orbit(number, ["d", "a", "b", "unlisted", "a", "c", "d"])
+  standings = roster.standings(key, pass)
+  expect standings.size == 4
+  for entry in standings {
+    expect roster.winner(key, pass) == entry.station
+    expect roster.weight(entry.station) == entry.weight
+    roster.remove(entry.station)
+  }
+
+  expect roster.standings(key, pass).is_empty()
+}

@@ -74,6 +74,7 @@ test "the package agrees with a plain lottery" (key: [u8; 16], steps: List<Step>
         pass = Pass { id, visible_to: sites.map(site => "{site.name}") }
         ranking = plain_ranking(key, stations, pass)
         expect roster.winner(SharedKey(key), pass) == ranking.first()
+        expect roster.standings(SharedKey(key), pass).map(entry => "{entry.station}") == ranking
       }
     }
   }
