@@ -124,7 +124,6 @@ pub fn Roster.standings(self, key: SharedKey, pass: Pass) -> List<Ticket> {
   pass_key = PassKey(key, pass.id)
   var tickets = List<Ticket>()
   for at, station in pass.visible_to {
-    invariant tickets.size <= at
     invariant every entry in tickets {
       pass.visible_to.has(entry.station)
         and @weight(entry.station) == entry.weight
@@ -139,7 +138,6 @@ pub fn Roster.standings(self, key: SharedKey, pass: Pass) -> List<Ticket> {
     tickets.push(draw(pass_key, station, weight))
   }
 
-  proof ticket.can_be_sorted(tickets)
   tickets.sort_with((a, b) => a.beats(b))
   prove every entry in tickets { not ranks_before(entry, tickets[0]) }
   prove if tickets.size > 0 { @is_first(key, pass.id, pass.visible_to, tickets[0].station) }

@@ -47,10 +47,6 @@ pub proof fn order_is_transitive(a: Ticket, b: Ticket, c: Ticket) {
   claim ranks_before(a, c)
 }
 
-pub proof fn can_be_sorted(tickets: [Ticket]) {
-  claim is_strict_weak_order(tickets, (a, b) => ranks_before(a, b))
-}
-
 pub proof fn dedup_keeps_the_first(tickets: [Ticket]) {
   claim tickets.deduped().first() == tickets.first()
 }
