@@ -7,8 +7,6 @@
 // There are no floats here, since two machines' logarithms may differ in the last bit. Like scores,
 // delays must never change.
 
-import arrays
-
 // A delay is never 0, so that it always takes forever at a weight of 0.
 pub type Delay = u64 where it >= 1
 
@@ -21,7 +19,7 @@ const steps = 1 << 24
 // A delay at the end of a segment, in units of 2^-32.
 type Knot = Int where 0 <= it <= 1 << 32
 
-const knots: [Knot; segments + 1] = arrays.filled_by(i => knot(i) else panic("a knot is too large"))
+const knots: [Knot; segments + 1] = all_knots() else panic("a knot is too large")
 
 pub fn delay_of(score: u64) -> Delay {
   odd_score = score | 1  // 0 has no logarithm.
@@ -31,6 +29,12 @@ pub fn delay_of(score: u64) -> Delay {
   step = Int(mantissa >> 29) % steps
   within_octave = knots[segment] * (steps - step) + knots[segment + 1] * step
   u64(octaves * (1 << 56) + within_octave + 1)
+}
+
+fn all_knots() -> [Knot; segments + 1]? {
+  var all: [Knot; segments + 1] = [0; segments + 1]
+  for index in 0..=segments { all[index] = try knot(index) }
+  all
 }
 
 // Returns log2(2 * segments / (segments + index)), rounded down. Squaring a number doubles its
