@@ -1,6 +1,8 @@
 // The rules that compare several calls. This file is only here for its proofs, and the package's
 // users can't import it.
 import ./pass_lottery { Pass, Roster, SharedKey }
+import ./shared_key { PassKey }
+import ./ticket { draw, weight_only_helps }
 
 // Two stations agree, however each of them built its roster or listed who can see the pass. They
 // even agree if their rosters differ, so long as it's only in stations that can't see it.
@@ -42,12 +44,13 @@ pub fn add_moves_passes_only_to_it(
 ) {
   spec before = (old roster).winner(key, pass)
 
+  claim if (old roster).weight(station) is none { succeeds and roster.weight(station) == weight }
   claim roster.winner(key, pass) == before or roster.winner(key, pass) == station
 
   roster.add(station, weight)
 }
 
-// A change of weight only moves passes to or from that station.
+// Raising a station's weight only moves passes to it, and lowering it only moves passes from it.
 pub fn set_weight_moves_only_its_passes(
   key: SharedKey,
   edit roster: Roster,
@@ -57,9 +60,21 @@ pub fn set_weight_moves_only_its_passes(
 ) {
   spec before = (old roster).winner(key, pass)
 
-  claim roster.winner(key, pass) == before
-    or roster.winner(key, pass) == station
-    or before == station
+  claim if (old roster).weight(station) is some(old_weight) {
+    succeeds
+      and roster.weight(station) == weight
+      and (roster.winner(key, pass) == before
+        or (weight > old_weight and roster.winner(key, pass) == station)
+        or (weight < old_weight and before == station))
+  }
 
   roster.set_weight(station, weight)
+
+  // If the winner changed, this is the other station that held the pass or now holds it.
+  spec rival = (if before == station { roster.winner(key, pass) } else { before }) else station
+  spec pass_key = PassKey(key, pass.id)
+  spec rival_ticket = draw(pass_key, rival, roster.weight(rival) else 0)
+  spec previous = (old roster).weight(station) else 0
+  proof weight_only_helps(pass_key, station, previous, weight, rival_ticket)
+  proof weight_only_helps(pass_key, station, weight, previous, rival_ticket)
 }

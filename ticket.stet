@@ -47,6 +47,13 @@ pub proof fn order_is_transitive(a: Ticket, b: Ticket, c: Ticket) {
   claim ranks_before(a, c)
 }
 
+// More weight never costs a station its place.
+pub proof fn weight_only_helps(key: PassKey, station: Str, low: u64, high: u64, rival: Ticket) {
+  claim if low <= high and ranks_before(draw(key, station, low), rival) {
+    ranks_before(draw(key, station, high), rival)
+  }
+}
+
 pub proof fn dedup_keeps_the_first(tickets: [Ticket]) {
   claim tickets.deduped().first() == tickets.first()
 }
