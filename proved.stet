@@ -1,5 +1,9 @@
 // The rules that compare several calls. This file is only here for its proofs, and the package's
 // users can't import it.
+
+// The line in pass_lottery.stet only covers what that file imports, which leaves out this one.
+must be proved
+
 import ./pass_lottery { Pass, Roster, SharedKey }
 import ./shared_key { PassKey }
 import ./ticket { draw, weight_only_helps }
