@@ -96,6 +96,16 @@ test "stations share passes in proportion to their weights" {
   }
 }
 
+test "stations with similar names share passes evenly" {
+  (a, b) = each(
+    ("ground-station-north", "ground-station-south"),
+    ("kiruna", "Kiruna"),
+    ("kiruna", "kiruna "),
+  )
+
+  expect_share(tally([(a, 1), (b, 1)], 4000).get(a) else 0, 4000, 0.5)
+}
+
 test "stations that all have zero weight share passes evenly" {
   wins = tally([("a", 0), ("b", 0), ("c", 0)], 9000)
   for name in ["a", "b", "c"] { expect_share(wins[name], 9000, 1.0 / 3.0) }

@@ -12,6 +12,28 @@ test "scores are the same in every version" {
   expect score(key_text, "", "") == 0x1c77_c9bf_ecc7_7838
 }
 
+// So did these.
+test "a station's name is hashed whole, and as it's spelled" {
+  id = "25544/48213"
+  expect score(key_text, id, "ground-station-north") == 0x02a2_59ad_d478_1b7a
+  expect score(key_text, id, "ground-station-south") == 0x7c70_55dd_66f5_7d9e
+  expect score(key_text, id, "x".repeat(1000)) == 0xa620_a76f_417d_a1b4
+  expect score(key_text, id, "Kiruna") == 0x904b_b82c_7e40_1171
+  expect score(key_text, id, " kiruna ") == 0xfca5_2d7f_141e_35e1
+  expect score(key_text, id, "kiruna\0") == 0x70d6_4f78_0086_d207
+
+  // These are two ways to write the same letter.
+  expect score(key_text, id, "troms\u{f6}") == 0x2c9d_3f39_bb2b_da59
+  expect score(key_text, id, "tromso\u{308}") == 0xfd5e_aebb_4d52_d0e6
+}
+
+test "a pass's id is hashed whole, and as it's spelled" {
+  long_id = "NOAA-19/2027-01-07T10:39:24Z/Orbit-92301"
+  expect score(key_text, long_id, "kiruna") == 0x2a55_cf86_32d1_8a76
+  expect score(key_text, "9".repeat(1000), "kiruna") == 0x93ff_f166_a7cc_7220
+  expect score(key_text, " 25544/48213 ", "kiruna") == 0x7dbe_1c71_9f52_d6c4
+}
+
 test "a key's hex gives its bytes" (bytes: [u8; 16]) {
   expect SharedKey.from_hex(codec.hex(bytes)) == SharedKey(bytes)
   expect SharedKey.from_hex(codec.hex(bytes).upper_ascii()) == SharedKey(bytes)

@@ -35,3 +35,8 @@ test "a tie goes to the higher score, and then to the earlier name" {
   expect_order(ticket("b", weight: 0, delay: 20, score: 1), ticket("a", weight: 0, delay: 10))
   expect_order(ticket("a", weight: 2, delay: 20), ticket("b", weight: 1, delay: 10))
 }
+
+test "tied names are ordered by their bytes, and not by length or alphabet" {
+  (first, second) = each(("aa", "b"), ("a", "aa"), ("Z", "a"), ("z", "å"), ("s-10", "s-9"))
+  expect_order(ticket(first, weight: 1, delay: 10), ticket(second, weight: 1, delay: 10))
+}

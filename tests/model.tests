@@ -43,6 +43,27 @@ fn plain_ranking(key: [u8; 16], stations: [Station], pass: Pass) -> List<Text> {
   contenders.map(station => station.name)
 }
 
+// Checks the winner, and every field of every ticket in the standings.
+fn expect_plain_answers(key: [u8; 16], roster: Roster, stations: [Station], pass: Pass) {
+  ranking = plain_ranking(key, stations, pass)
+  expect roster.winner(SharedKey(key), pass) == ranking.first()
+
+  standings = roster.standings(SharedKey(key), pass)
+  expect standings.map(entry => "{entry.station}") == ranking
+  for entry in standings {
+    expect stations.has(Station { name: entry.station, weight: entry.weight })
+    expect entry.score == plain_score(key, pass.id, entry.station)
+    expect entry.delay == plain_delay(entry.score)
+  }
+}
+
+test "they agree on stations of any name" (key: [u8; 16], id: Text, weights: Map<Text, u64>) {
+  var roster = Roster()
+  for name, weight in weights { roster.add(name, weight) }
+  stations = weights.map((name, weight) => Station { name, weight })
+  expect_plain_answers(key, roster, stations, Pass { id, visible_to: weights.keys() })
+}
+
 // With so few names, steps often concern the same station.
 type Site = kiruna | malindi | perth | svalbard | troll
 type Step = put(Site, u64) | remove(Site) | contest(Text, List<Site>)
@@ -72,9 +93,7 @@ test "the package agrees with a plain lottery" (key: [u8; 16], steps: List<Step>
       }
       :contest(id, sites) => {
         pass = Pass { id, visible_to: sites.map(site => "{site.name}") }
-        ranking = plain_ranking(key, stations, pass)
-        expect roster.winner(SharedKey(key), pass) == ranking.first()
-        expect roster.standings(SharedKey(key), pass).map(entry => "{entry.station}") == ranking
+        expect_plain_answers(key, roster, stations, pass)
       }
     }
   }
