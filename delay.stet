@@ -17,9 +17,9 @@ const segments = 1024
 const steps = 1 << 24
 
 // A delay at the end of a segment, in units of 2^-32.
-type Knot = Int where 0 <= it <= 1 << 32
+pub type Knot = Int where 0 <= it <= 1 << 32
 
-const knots: [Knot; segments + 1] = all_knots() else panic("a knot is too large")
+pub const knots: [Knot; segments + 1] = all_knots() else panic("a knot is too large")
 
 pub fn delay_of(score: u64) -> Delay {
   odd_score = score | 1  // 0 has no logarithm.

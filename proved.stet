@@ -5,6 +5,7 @@
 must be proved
 
 import ./pass_lottery { Pass, Roster, SharedKey }
+import ./published
 import ./shared_key { PassKey }
 import ./ticket { draw, weight_only_helps }
 
@@ -81,4 +82,27 @@ pub fn set_weight_moves_only_its_passes(
   spec previous = (old roster).weight(station) else 0
   proof weight_only_helps(pass_key, station, previous, weight, rival_ticket)
   proof weight_only_helps(pass_key, station, weight, previous, rival_ticket)
+}
+
+// A station's ticket is the one that every version of this package gives it.
+pub proof fn tickets_are_as_published(key: [u8; 16], pass_id: Str, station: Str, weight: u64) {
+  spec entry = draw(PassKey(SharedKey(key), pass_id), station, weight)
+
+  claim entry.score == published.score(key, pass_id, station)
+  claim entry.delay == published.delay(entry.score)
+}
+
+// So is a pass's winner. Only one station can beat all the others, so this leaves no choice.
+pub proof fn winner_is_as_published(key: [u8; 16], roster: Roster, pass: Pass, rival: Str) {
+  require pass.visible_to.has(rival)
+
+  claim if roster.weight(rival) is some(rival_weight) {
+    roster.winner(SharedKey(key), pass) is some(winner)
+      and roster.weight(winner) is some(weight)
+      and (winner == rival or published.beats(key, pass.id, winner, weight, rival, rival_weight))
+  }
+
+  winner = roster.winner(SharedKey(key), pass) else return
+  tickets_are_as_published(key, pass.id, winner, roster.weight(winner) else 0)
+  tickets_are_as_published(key, pass.id, rival, roster.weight(rival) else 0)
 }
