@@ -121,6 +121,24 @@ pub fn Roster.standings(self, key: SharedKey, pass: Pass) -> List<Ticket> {
   from pass
   claim result.first()?.station == @winner(key, pass)
 
+  // It has the ticket of each listed station that can see the pass, and no other.
+  claim every entry in result {
+    pass.visible_to.has(entry.station)
+      and @weight(entry.station) == entry.weight
+      and entry == draw(PassKey(key, pass.id), entry.station, entry.weight)
+  }
+
+  claim every name in pass.visible_to {
+    if @weight(name) is some(weight) { result.has(draw(PassKey(key, pass.id), name, weight)) }
+  }
+
+  // Each ticket beats all those below it, and no station appears twice.
+  claim every lower in 0..result.size {
+    every upper in 0..lower {
+      ranks_before(result[upper], result[lower]) and result[upper].station != result[lower].station
+    }
+  }
+
   pass_key = PassKey(key, pass.id)
   var tickets = List<Ticket>()
   for at, station in pass.visible_to {
@@ -142,7 +160,16 @@ pub fn Roster.standings(self, key: SharedKey, pass: Pass) -> List<Ticket> {
   prove every entry in tickets { not ranks_before(entry, tickets[0]) }
   prove if tickets.size > 0 { @is_first(key, pass.id, pass.visible_to, tickets[0].station) }
   prove tickets.first()?.station == @winner(key, pass)
+
+  // A name that `visible_to` repeats draws the same ticket each time.
+  prove every a in tickets {
+    every b in tickets {
+      if a.station == b.station { a == b }
+    }
+  }
+
   proof ticket.dedup_keeps_the_first(tickets)
+  proof ticket.dedup_keeps_the_order(tickets)
   tickets.dedup()
   tickets
 }

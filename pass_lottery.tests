@@ -111,6 +111,28 @@ test "stations that all have zero weight share passes evenly" {
   for name in ["a", "b", "c"] { expect_share(wins[name], 9000, 1.0 / 3.0) }
 }
 
+// This came from a separate implementation too.
+test "long standings are the same in every version" {
+  names = List.filled_by(20, i => "Ground-Station-Number-{i}")
+  roster = roster_of(List.filled_by(20, i => (names[i][..], u64(i % 5))))
+  order = [13, 14, 11, 3, 17, 2, 4, 8, 18, 12, 9, 1, 19, 7, 6, 16, 15, 5, 10, 0]
+  expect roster.standings(key, orbit(1, names)).map(entry => "{entry.station}")
+    == order.map(i => names[i])
+}
+
+test "every station in long standings takes over in its turn" {
+  size = each(7, 8, 21, 65, 300)
+  names = List.filled_by(size, i => "station-{i}")
+  var roster = roster_of(List.filled_by(size, i => (names[i][..], u64(i % 5))))
+  pass = orbit(size, names + ["unlisted"] + names.reversed())
+  standings = roster.standings(key, pass)
+  expect standings.size == size
+  for entry in standings {
+    expect roster.winner(key, pass) == entry.station
+    roster.remove(entry.station)
+  }
+}
+
 test "the standings say who takes over as each winner retires" (number: Int) {
   var roster = roster_of([("a", 1), ("b", 2), ("c", 0), ("d", 0), ("unseeing", 9)])
   pass = orbit(number, ["d", "a", "b", "unlisted", "a", "c", "d"])

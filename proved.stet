@@ -106,3 +106,27 @@ pub proof fn winner_is_as_published(key: [u8; 16], roster: Roster, pass: Pass, r
   tickets_are_as_published(key, pass.id, winner, roster.weight(winner) else 0)
   tickets_are_as_published(key, pass.id, rival, roster.weight(rival) else 0)
 }
+
+// Each station in the standings takes the pass once those above it have been retired.
+pub proof fn next_in_line_wins(
+  key: SharedKey,
+  roster: Roster,
+  later: Roster,
+  pass: Pass,
+  place: Size,
+) {
+  spec standings = roster.standings(key, pass)
+
+  require place < standings.size
+  require every name in pass.visible_to {
+    is_retired = any entry in standings[..place] { entry.station == name }
+    later.weight(name) == if is_retired { none } else { roster.weight(name) }
+  }
+
+  claim later.winner(key, pass) == standings[place].station
+
+  // It hasn't been retired itself, and every other station that's left stood below it.
+  next = standings[place]
+  prove later.weight(next.station) == next.weight
+  prove later.is_first(key, pass.id, pass.visible_to, next.station)
+}

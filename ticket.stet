@@ -57,3 +57,22 @@ pub proof fn weight_only_helps(key: PassKey, station: Str, low: u64, high: u64, 
 pub proof fn dedup_keeps_the_first(tickets: [Ticket]) {
   claim tickets.deduped().first() == tickets.first()
 }
+
+// Dropping the repeats from a sorted list leaves no ties, if each station has only one ticket.
+pub proof fn dedup_keeps_the_order(tickets: [Ticket]) {
+  require tickets.sorted((a, b) => ranks_before(a, b))
+  require every a in tickets {
+    every b in tickets {
+      if a.station == b.station { a == b }
+    }
+  }
+
+  spec kept = tickets.deduped()
+
+  claim every entry in kept { tickets.has(entry) }
+  claim every j in 0..kept.size {
+    every i in 0..j {
+      ranks_before(kept[i], kept[j]) and kept[i].station != kept[j].station
+    }
+  }
+}
