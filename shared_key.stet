@@ -8,10 +8,19 @@ import siphash
 pub type SharedKey { bytes: [u8; 16] }
 
 // The bytes should be random, since whoever can guess them can predict every winner.
-pub fn SharedKey.new(bytes: [u8; 16]) -> SharedKey { SharedKey { bytes } }
+pub fn SharedKey.new(bytes: [u8; 16]) -> SharedKey {
+  claim result.bytes == bytes
+
+  SharedKey { bytes }
+}
 
 // Reads a key from exactly 32 hex digits, in either case. Returns none for any other text.
 pub fn SharedKey.from_hex(text: Str) -> SharedKey? {
+  claim (result is not none) == (text.size == 32 and codec.is_hex(text))
+  claim if result is some(read_key) {
+    codec.hex_decoded(text) is some(decoded) and read_key.bytes[..] == decoded
+  }
+
   bytes = try codec.from_hex(text)
   if bytes.size != 16 { return none }
   var key = SharedKey { bytes: [0; 16] }

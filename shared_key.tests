@@ -44,6 +44,11 @@ test "anything but 32 hex digits is refused" {
   expect SharedKey.from_hex(text) is none
 }
 
+test "a key isn't picked out of a longer text" {
+  text = each(" {key_text}", "0x{key_text}", `"` + key_text + `"`, key_text.repeat(2))
+  expect SharedKey.from_hex(text) is none
+}
+
 test "every byte of the key affects a score" {
   var bytes = [u8(0); 16]
   before = PassKey(SharedKey(bytes), "pass").score("kiruna")
