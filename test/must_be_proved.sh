@@ -1,11 +1,13 @@
 #!/bin/sh
 # `must be proved` only covers its own file and what that imports, so a rule can fall outside it
 # with no warning. This gives each module in turn a `tested claim`, in a copy of the package, and
-# expects it to be refused.
+# expects it to be refused. Run `stet prove` first, since the prover doesn't reach proved.stet until
+# the other modules' proofs pass.
 set -eu
 
 copy=$(mktemp -d)
 trap 'rm -rf "$copy"' EXIT
+if [ -d proofs ]; then cp -R proofs "$copy"; fi
 
 for module in *.stet; do
   [ "$module" != package.stet ] || continue
@@ -20,10 +22,10 @@ pub fn half(n: u8) -> u8 {
 }
 STET
 
-  report=$(cd "$copy" && stet prove 2>&1) || true
+  report=$(cd "$copy" && stet prove --thorough 2>&1) || true
   if ! echo "$report" | grep -q "^$module:.*must be proved"; then
     echo "$report"
-    echo "\`must be proved\` didn't refuse a tested claim in $module"
+    echo "a tested claim in $module wasn't refused, or another proof failed before it was reached"
     exit 1
   fi
 done
