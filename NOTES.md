@@ -12,4 +12,5 @@
 4. A station with zero weight never wins a pass that a station with positive weight can see.
 5. Weighted comparisons are exact, for any weights. Nothing is rounded in them, and nothing overflows.
 6. Stations share the passes that they contest in proportion to their weights.
-7. A new version of this package picks the same winners as the old one, since stations don't upgrade together.
+7. A new version of this package picks the same winners as the old one, since stations don't upgrade together. So every byte of a name or a pass's id counts, just as it's given.
+8. A pass's standings have each station that could take it once, and each would win if those above it were retired.

@@ -53,11 +53,26 @@ For every key, roster and pass:
 - Adding a station, or raising its weight, only moves passes to it. Lowering its weight only moves passes from it.
 - A station with zero weight never wins a pass that a station with positive weight can see.
 - Two stations' weighted delays (below) are compared exactly, for any weights, and the winner comes before every other contender.
-- `standings` begins with the winner.
+- The winner is the one that the steps below pick, and each score and delay is the one that they give, however a name or a pass's id is spelled and however long it is.
+- `standings` has each listed station that can see the pass exactly once, with its weight, score and delay, and no other. It begins with the winner, and each later station wins once those above it are retired.
+- `from_hex` accepts any 32 hex digits and nothing else, and gives the key with those bytes.
 - A roster edit changes only the station that it names, and a refused one changes nothing.
 - No call panics or runs forever.
 
-These are only tested: that shares are in proportion to weights, that scores and delays are the ones described below, the rest of `standings`, and reading a key from hex. The tests compare the package with a plain model, and with answers from a separate implementation. That nobody can predict winners without the key rests on SipHash.
+`must be proved` covers every module, so a release is refused if one of these is left to tests. test/must_be_proved.sh checks that.
+
+Where the proofs stop:
+- They know the steps below as published.stet writes them out. It shares the table `T` with the code, so `T`'s values aren't proved. A test compares each of the 1,025 with its logarithm.
+- They rely on Stet's standard library, whose SipHash, hex decoding, sorting and 128-bit products are proved separately, and on there being enough memory.
+- Nothing can check that two stations were given the same key, roster and pass.
+
+These are only tested:
+- Shares are in proportion to weights, and standbys and stations with similar names share evenly. The tests count wins over 4,000 to 30,000 passes, and allow four standard deviations.
+- A delay is within 2 × 10^−7 of its logarithm, and a higher score never has a longer one.
+- The steps themselves haven't changed. The tests pin scores, delays, winners and standings that came from a separate implementation, and compare the package with a plain model.
+- The wording of errors.
+
+That nobody can predict winners without the key is neither proved nor tested. It rests on SipHash.
 
 ## How a winner is picked
 This must never change, since stations don't upgrade together. `sip` is SipHash-2-4, texts are UTF-8, and numbers become bytes in little-endian order.
