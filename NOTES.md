@@ -14,3 +14,4 @@
 6. Stations share the passes that they contest in proportion to their weights.
 7. A new version of this package picks the same winners as the old one, since stations don't upgrade together. So every byte of a name or a pass's id counts, just as it's given.
 8. A pass's standings have each station that could take it once, and each would win if those above it were retired.
+9. A key can't be read back, printed or logged, since whoever has it can predict every winner.

@@ -70,6 +70,7 @@ These are only tested:
 - Shares are in proportion to weights, and standbys and stations with similar names share evenly. The tests count wins over 4,000 to 30,000 passes, and allow four standard deviations.
 - A delay is within 2 × 10^−7 of its logarithm, and a higher score never has a longer one.
 - The steps themselves haven't changed. The tests pin scores, delays, winners and standings that came from a separate implementation, and compare the package with a plain model.
+- A caller can't read a `SharedKey`'s bytes, print it, log it or turn it into JSON.
 - The wording of errors.
 
 That nobody can predict winners without the key is neither proved nor tested. It rests on SipHash.

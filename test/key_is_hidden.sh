@@ -1,0 +1,34 @@
+#!/bin/sh
+# Whoever reads the key can predict every winner, and stations show each other their logs. This
+# tries ways for a caller to give the key away, and expects the compiler to refuse each one.
+set -eu
+
+copy=$(mktemp -d)
+trap 'rm -rf "$copy"' EXIT
+cp ./*.stet "$copy"
+mkdir "$copy/caller"
+
+# Takes the error that's expected, and a line of the caller's.
+expect_refused() {
+  cat > "$copy/caller/main.stet" <<STET
+import json
+import pass_lottery { SharedKey }
+
+fn main() {
+  key = SharedKey([7; 16])
+  $2
+}
+STET
+
+  report=$(cd "$copy" && stet check caller/main.stet 2>&1) || true
+  if ! echo "$report" | grep -q "^caller/main.stet:6:[0-9]*: error: $1:"; then
+    echo "$report"
+    echo "this wasn't refused with $1: $2"
+    exit 1
+  fi
+}
+
+expect_refused private-field 'Console.print("{key.bytes[0]}")'
+expect_refused not-printable 'Console.print("{key}")'
+expect_refused interpolation-type 'Log.line("{key}")'
+expect_refused unmet-trait 'Console.print(json.encode(key))'
