@@ -43,6 +43,7 @@ With `FEDERATION_KEY=6b1f0c9ad2e4478391a5be07c3d8f265`, that prints `tracking 57
 - **Describe each pass in the same way everywhere.** Make its id from what all stations agree on, such as a catalog number and an orbit number, and not from a station's own rise time. Work out `visible_to` from the same orbital elements. Stations that disagree on either may both track a pass, or both leave it.
 - **Names are compared byte for byte,** so `Kiruna` isn't `kiruna`. A name in `visible_to` that isn't on the roster is passed over, as a retired station's should be. Order and repeats make no difference.
 - **A weight of zero is a standby.** It only takes passes that no station with a positive weight can see, and standbys share those evenly. To stop a station altogether, remove it.
+- **Make one roster edit at a time, and mind who gets it first.** When a station is added or gains weight, edit its own roster first. When it's retired or loses weight, edit its own roster last. Some passes are then tracked twice until every station has the edit. In the other order, nobody tracks those passes.
 - **When two logs disagree,** compare the two stations' `standings` for the pass. Other scores mean another key or pass id. Another weight means another roster. A missing station is missing from the roster or from `visible_to`.
 
 ## What's proved
@@ -70,6 +71,7 @@ These are only tested:
 - Shares are in proportion to weights, and standbys and stations with similar names share evenly. The tests count wins over 4,000 to 30,000 passes, and allow four standard deviations.
 - A delay is within 2 × 10^−7 of its logarithm, and a higher score never has a longer one.
 - The steps themselves haven't changed. The tests pin scores, delays, winners and standings that came from a separate implementation, and compare the package with a plain model.
+- No pass is dropped while one edit is reaching the stations in the order above.
 - A caller can't read a `SharedKey`'s bytes, print it, log it or turn it into JSON.
 - The wording of errors.
 

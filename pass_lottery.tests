@@ -146,3 +146,26 @@ test "the standings say who takes over as each winner retires" (number: Int) {
 
   expect roster.standings(key, pass).is_empty()
 }
+
+// A weight of none means that the station isn't on the roster.
+fn roster_with_edited(weight: u64?) -> Roster {
+  var roster = roster_of([("a", 1), ("b", 2), ("standby", 0)])
+  if weight is some(listed) { roster.add("edited", listed) }
+  roster
+}
+
+// README.md's order for an edit: the station itself is the first to gain, and the last to lose.
+test "no pass is dropped while an edit is reaching the stations" {
+  // Each place in this list wins at least the passes that those before it do.
+  weights: List<u64?> = [none, 0, 1, 5]
+  place = each(1..weights.size)
+  (more, less) = (roster_with_edited(weights[place]), roster_with_edited(weights[each(0..place)]))
+
+  // Each of the other stations may hold either roster, so one has to act whichever it holds.
+  others: List<Text> = ["a", "b", "standby"]
+  for number in 0..400 {
+    pass = orbit(number, others[number % 4..] + ["edited"])
+    expect more.wins(key, pass, "edited")
+      or others.any(station => more.wins(key, pass, station) and less.wins(key, pass, station))
+  }
+}
