@@ -5,6 +5,7 @@
 - **Who takes a pass that only stations of zero weight can see?** The spec only says that they lose to a positive weight. We give it to one of them, with equal chances, so that it's still tracked. A station that must take nothing has to come off the roster.
 - **How do stations come to describe a pass in the same way?** The spec takes that as given, and so do we. The caller supplies the pass's id and the stations that can see it. Stations that supply different ones may pick different winners.
 - **What should happen while an edit has reached only some stations?** The spec assumes one roster, but stations can't count on reaching each other. Rosters have no versions, and an edit takes effect at once. If one of three equal stations retires itself before the others hear of it, a third of their passes go untracked. README.md gives an order that tracks those twice instead. The alternative is for each edit to name the time when it takes effect.
+- **Should `wins` fail for a name that isn't on the roster?** It returns false, which suits a retired station. But a station that misspells its own name gets the same answer, so its share of passes goes untracked with no warning. The alternative is to fail with `not_listed`, which a retired station would have to catch.
 
 ## Rules that must always hold
 1. With the same key, roster and pass, every station picks the same winner, in whatever order it lists the stations.

@@ -42,9 +42,10 @@ With `FEDERATION_KEY=6b1f0c9ad2e4478391a5be07c3d8f265`, that prints `tracking 57
 ## Running a federation
 - **Describe each pass in the same way everywhere.** Make its id from what all stations agree on, such as a catalog number and an orbit number, and not from a station's own rise time. Work out `visible_to` from the same orbital elements. Stations that disagree on either may both track a pass, or both leave it.
 - **Names are compared byte for byte,** so `Kiruna` isn't `kiruna`. A name in `visible_to` that isn't on the roster is passed over, as a retired station's should be. Order and repeats make no difference.
+- **Check a station's own name when it starts,** with `roster.weight(name)`. If the name is misspelled, `wins` is always false, and nobody tracks the passes that the others leave to it.
 - **A weight of zero is a standby.** It only takes passes that no station with a positive weight can see, and standbys share those evenly. To stop a station altogether, remove it.
 - **Make one roster edit at a time, and mind who gets it first.** When a station is added or gains weight, edit its own roster first. When it's retired or loses weight, edit its own roster last. Some passes are then tracked twice until every station has the edit. In the other order, nobody tracks those passes.
-- **When two logs disagree,** compare the two stations' `standings` for the pass. Other scores mean another key or pass id. Another weight means another roster. A missing station is missing from the roster or from `visible_to`.
+- **When two logs disagree,** compare the two stations' `standings` for the pass. Other scores mean another key or pass id. Another weight means another roster. A missing station is missing from the roster or from `visible_to`. If the standings match, check the name that each station gave to `wins`.
 
 ## What's proved
 For every key, roster and pass:
