@@ -37,7 +37,7 @@ With `FEDERATION_KEY=6b1f0c9ad2e4478391a5be07c3d8f265`, that prints `tracking 57
 | `roster.wins(key, pass, station)` | Says whether that station takes it. |
 | `roster.standings(key, pass)` | Returns each contender's weight and score, with the winner's first. |
 
-`winner` takes about 25 ns for each station that can see the pass, as bench/main.stet measures it, and doesn't allocate.
+`winner` takes about 60 ns, plus 25 to 35 ns for each station that can see the pass, as bench/main.stet measures it, and doesn't allocate.
 
 ## Running a federation
 - **Describe each pass in the same way everywhere.** Make its id from what all stations agree on, such as a catalog number and an orbit number, and not from a station's own rise time. Work out `visible_to` from the same orbital elements. Stations that disagree on either may both track a pass, or both leave it.
@@ -70,7 +70,7 @@ Where the proofs stop:
 
 These are only tested:
 - Shares are in proportion to weights, and standbys and stations with similar names share evenly. The tests count wins over 4,000 to 30,000 passes, and allow four standard deviations.
-- A delay is within 2 × 10^−7 of its logarithm, and a higher score never has a longer one.
+- A delay is within 2 × 10^−7 of the logarithm of `score | 1`, and a higher score never has a longer one.
 - The steps themselves haven't changed. The tests pin scores, delays, winners and standings that came from a separate implementation, and compare the package with a plain model.
 - No pass is dropped while one edit is reaching the stations in the order above.
 - A caller can't read a `SharedKey`'s bytes, print it, log it or turn it into JSON.
