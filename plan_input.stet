@@ -1,0 +1,70 @@
+// What a plan is given, and what it refuses. Times and turnarounds are whole seconds.
+import ./pass_lottery { Roster }
+
+// When one station can see a pass.
+pub data Window { station: Text, start: u64, end: u64 }
+
+// Passes of a higher priority are planned first.
+pub data TimedPass { id: Text, priority: Int = 0, windows: List<Window> }
+
+// A downtime is over on the second that it ends.
+pub data Downtime { antenna: Int, start: u64, end: u64 }
+
+// Antennas are numbered from 1. After a pass, its antenna stays occupied for the turnaround.
+pub data Equipment { antennas: Int = 1, turnaround: u64 = 0, downtimes: List<Downtime> = [] }
+
+const max_antennas = 64
+
+// Each case begins with the pass's id or the station's name. For a window, the station follows.
+pub type PlanError =
+  | repeated_id(Text)
+  | two_windows(Text, Text)
+  | empty_window(Text, Text)
+  | bad_antenna_count(Text, Int)
+  | empty_downtime(Text)
+  | no_such_antenna(Text, Int)
+  | unknown_station(Text)
+
+PlanError is Shown {
+  fn text(self) -> Text {
+    match self {
+      :repeated_id(id) => "more than one pass is called {id}"
+      :two_windows(id, station) => "pass {id} has two windows for {station}"
+      :empty_window(id, station) => "pass {id}'s window for {station} doesn't end after it starts"
+      :bad_antenna_count(station, count) =>
+        "{station} has {count} antennas, and must have 1 to {max_antennas}"
+      :empty_downtime(station) => "a downtime at {station} doesn't end after it starts"
+      :no_such_antenna(station, antenna) => "{station} has no antenna {antenna} to take down"
+      :unknown_station(station) => "{station} isn't on the roster"
+    }
+  }
+}
+
+pub fn check_passes(passes: [TimedPass]) fails PlanError {
+  var ids = Set<Str>()
+  for pass in passes {
+    if not ids.add(pass.id) { fail :repeated_id(pass.id) }
+    check_windows(pass)
+  }
+}
+
+fn check_windows(pass: TimedPass) fails PlanError {
+  var stations = Set<Str>()
+  for window in pass.windows {
+    if not stations.add(window.station) { fail :two_windows(pass.id, window.station) }
+    if window.end <= window.start { fail :empty_window(pass.id, window.station) }
+  }
+}
+
+pub fn check_equipment(roster: Roster, equipment: Map<Text, Equipment>) fails PlanError {
+  for station, gear in equipment {
+    if roster.weight(station) is none { fail :unknown_station(station) }
+    if not 1 <= gear.antennas <= max_antennas { fail :bad_antenna_count(station, gear.antennas) }
+    for downtime in gear.downtimes {
+      if downtime.end <= downtime.start { fail :empty_downtime(station) }
+      if not 1 <= downtime.antenna <= gear.antennas {
+        fail :no_such_antenna(station, downtime.antenna)
+      }
+    }
+  }
+}
