@@ -7,12 +7,24 @@ must not panic
 must terminate
 
 import ./delay
+import ./plan
+import ./plan_input
 import ./shared_key { PassKey }
+import ./station
 import ./ticket { draw, ranks_before }
 
 pub type SharedKey = shared_key.SharedKey
 pub type Ticket = ticket.Ticket
 pub type Delay = delay.Delay
+
+pub type Plan = plan.Plan
+pub type Outcome = plan.Outcome
+pub type Booking = station.Booking
+pub type TimedPass = plan_input.TimedPass
+pub type Window = plan_input.Window
+pub type Equipment = plan_input.Equipment
+pub type Downtime = plan_input.Downtime
+pub type PlanError = plan_input.PlanError
 
 // Every station has to describe a pass in the same way. So make its id from what they all agree on,
 // such as a catalog number and an orbit number, and not from one station's own rise time.
@@ -44,6 +56,8 @@ pub fn Roster.new() -> Roster {
 
 // Returns none for a station that isn't on the roster.
 pub fn Roster.weight(self, station: Str) -> u64? { try @weights.get(station) }
+
+internal fn Roster.stations(self) -> List<Text> { @weights.keys() }
 
 // A second entry is refused, or the weight would depend on the order of an operator's list.
 pub fn Roster.add(edit self, station: Str, weight: u64) fails RosterError {

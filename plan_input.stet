@@ -24,6 +24,7 @@ pub type PlanError =
   | empty_downtime(Text)
   | no_such_antenna(Text, Int)
   | unknown_station(Text)
+  | unknown_pass(Text)
 
 PlanError is Shown {
   fn text(self) -> Text {
@@ -36,6 +37,7 @@ PlanError is Shown {
       :empty_downtime(station) => "a downtime at {station} doesn't end after it starts"
       :no_such_antenna(station, antenna) => "{station} has no antenna {antenna} to take down"
       :unknown_station(station) => "{station} isn't on the roster"
+      :unknown_pass(id) => "the plan has no pass called {id}"
     }
   }
 }

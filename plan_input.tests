@@ -61,4 +61,5 @@ test wording {
   :empty_downtime("kiruna")        => "a downtime at kiruna doesn't end after it starts"
   :no_such_antenna("kiruna", 2)    => "kiruna has no antenna 2 to take down"
   :unknown_station("troll")        => "troll isn't on the roster"
+  :unknown_pass("p2")              => "the plan has no pass called p2"
 }

@@ -1,0 +1,130 @@
+// Worked examples of plans, as a caller sees them.
+import pass_lottery { Booking, Downtime, Equipment, Pass, Plan, TimedPass, Window }
+import ./federation { four_stations, seen_by, shared_key }
+
+const forever = u64.max_value()
+
+fn plan_of(passes: [TimedPass]) -> Plan { Plan(shared_key(), four_stations(), passes) }
+
+fn plan_with(station: Str, gear: Equipment, passes: [TimedPass]) -> Plan {
+  Plan(shared_key(), four_stations(), passes, Map.of_pairs([("{station}", gear)]))
+}
+
+test "the standings that these examples rely on" {
+  (id, expected) = each(
+    ("p1", "svalbard kiruna tromso rooftop"),
+    ("p5", "svalbard kiruna tromso rooftop"),
+    ("p4", "kiruna svalbard tromso rooftop"),
+  )
+
+  pass = Pass { id, visible_to: ["kiruna", "rooftop", "svalbard", "tromso"] }
+  standings = four_stations().standings(shared_key(), pass)
+  expect standings.map(ticket => ticket.station).join(" ") == expected
+}
+
+test "a busy winner hands a pass over" {
+  windows: List<Window> = [
+    Window { station: "svalbard", start: 300, end: 900 },
+    Window { station: "kiruna", start: 360, end: 960 },
+  ]
+
+  plan = plan_of([seen_by(["svalbard", "kiruna"], "p1", 0, 600), TimedPass { id: "p5", windows }])
+  expect plan.outcome("p1") == :tracked("svalbard", 1)
+  expect plan.outcome("p5") == :tracked("kiruna", 1)
+  expect plan.schedule("kiruna") == [Booking { pass_id: "p5", antenna: 1, start: 360, end: 960 }]
+  expect plan.schedule("tromso").is_empty()
+  expect plan.schedule("Kiruna") fails :unknown_station("Kiruna")
+  expect plan.outcome("p2") fails :unknown_pass("p2")
+}
+
+test "winners come first, within a priority" {
+  (p1_priority, p5_priority, at_svalbard, at_kiruna, left) =
+    each((0, 0, "p1", "p4", "p5"), (0, 1, "p5", "p4", "p1"), (1, 1, "p1", "p5", "p4"))
+
+  passes: List<TimedPass> = [
+    seen_by(["svalbard", "kiruna"], "p1", 0, 600, priority: p1_priority),
+    seen_by(["svalbard", "kiruna"], "p5", 300, 900, priority: p5_priority),
+    seen_by(["svalbard", "kiruna"], "p4", 500, 1100),
+  ]
+
+  plan = plan_of(each(passes, passes.reversed()))
+  expect plan.outcome(at_svalbard) == :tracked("svalbard", 1)
+  expect plan.outcome(at_kiruna) == :tracked("kiruna", 1)
+  expect plan.outcome(left) == :busy
+}
+
+test "the next pass may begin as a turnaround ends, and no sooner" {
+  start: u64 = each(660, 659)
+  passes = [seen_by(["svalbard"], "p1", 0, 600), seen_by(["svalbard"], "p2", start, 900)]
+  plan = plan_with("svalbard", Equipment { turnaround: 60 }, passes)
+  expect plan.outcome("p1") == :tracked("svalbard", 1)
+  expect plan.outcome("p2") == if start == 660 { :tracked("svalbard", 1) } else { :busy }
+}
+
+test "the longest turnaround doesn't wrap" {
+  passes = [seen_by(["svalbard"], "p1", 0, 10), seen_by(["svalbard"], "p2", forever - 1, forever)]
+  plan = plan_with("svalbard", Equipment { turnaround: forever }, passes)
+  expect plan.outcome("p1") == :tracked("svalbard", 1)
+  expect plan.outcome("p2") == :busy
+}
+
+test "a tie goes to the id whose bytes sort first" {
+  plan = plan_of([seen_by(["svalbard"], "p2", 0, 600), seen_by(["svalbard"], "p10", 0, 600)])
+  expect plan.outcome("p10") == :tracked("svalbard", 1)
+  expect plan.outcome("p2") == :busy
+}
+
+test "two antennas work around a downtime" {
+  gear = Equipment { antennas: 2, downtimes: [Downtime { antenna: 1, start: 0, end: 50 }] }
+  plan = plan_with("svalbard", gear, [
+    seen_by(["svalbard"], "p1", 0, 600),
+    seen_by(["svalbard"], "p2", 100, 700),
+    seen_by(["svalbard"], "p3", 200, 800),
+    seen_by(["svalbard"], "p5", 600, 900),
+  ])
+
+  expect plan.schedule("svalbard") == [
+    Booking { pass_id: "p1", antenna: 2, start: 0, end: 600 },
+    Booking { pass_id: "p2", antenna: 1, start: 100, end: 700 },
+    Booking { pass_id: "p5", antenna: 2, start: 600, end: 900 },
+  ]
+
+  expect plan.outcome("p3") == :busy
+}
+
+test "a standby isn't asked, even when the others are busy" {
+  plan = plan_of([
+    seen_by(["kiruna", "rooftop"], "p1", 0, 600),
+    seen_by(["kiruna", "rooftop"], "p2", 100, 700),
+    seen_by(["rooftop"], "p3", 1000, 1600),
+    seen_by(["troll"], "p4", 0, 600),
+  ])
+
+  expect plan.outcome("p1") == :tracked("kiruna", 1)
+  expect plan.outcome("p2") == :busy
+  expect plan.outcome("p3") == :tracked("rooftop", 1)
+  expect plan.outcome("p4") == :unseen
+}
+
+test "bad passes are refused, even for a station that isn't on the roster" {
+  name = each("kiruna", "troll")
+  p1 = seen_by([name], "p1", 0, 600)
+  expect plan_of([p1, p1]) fails :repeated_id("p1")
+  expect plan_of([seen_by([name, name], "p1", 0, 600)]) fails :two_windows("p1", name)
+  expect plan_of([seen_by([name], "p1", 600, 600)]) fails :empty_window("p1", name)
+}
+
+test "bad equipment is refused" {
+  antennas = each(0, 65)
+  expect plan_with("kiruna", Equipment { antennas }, []) fails :bad_antenna_count(
+    "kiruna",
+    antennas,
+  )
+  backwards = Equipment { downtimes: [Downtime { antenna: 1, start: 50, end: 40 }] }
+  expect plan_with("kiruna", backwards, []) fails :empty_downtime("kiruna")
+  second = Equipment { downtimes: [Downtime { antenna: 2, start: 0, end: 50 }] }
+  expect plan_with("kiruna", second, []) fails :no_such_antenna("kiruna", 2)
+  expect plan_with("troll", Equipment {}, []) fails :unknown_station("troll")
+}
+
+expect plan_of([]).schedule(each("svalbard", "kiruna", "tromso", "rooftop")).is_empty()
