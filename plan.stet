@@ -9,7 +9,8 @@ import ./station { Booking, Station }
 // A tracked pass has a station and an antenna. An unseen one had nobody in its line.
 pub type Outcome = tracked(Text, Int) | unseen | busy
 
-pub type Plan { ledger: Ledger }
+// The passes stay in their original order, though a retirement may change their earliest starts.
+pub type Plan { passes: List<TimedPass>, ledger: Ledger }
 
 // A station that `equipment` leaves out has the default: one antenna, which is always ready.
 pub fn Plan.new(
@@ -28,7 +29,7 @@ pub fn Plan.new(
     ledger.offer_down_lines(same_priority)
   }
 
-  Plan { ledger }
+  Plan { passes: ordered, ledger }
 }
 
 pub fn Plan.outcome(self, pass_id: Str) -> Outcome fails PlanError {
@@ -40,6 +41,13 @@ pub fn Plan.outcome(self, pass_id: Str) -> Outcome fails PlanError {
 pub fn Plan.schedule(self, station: Str) -> List<Booking> fails PlanError {
   listed = @ledger.stations.get(station) else fail :unknown_station(station)
   listed.schedule()
+}
+
+// Takes a station off the plan's roster, and offers its passes to the others. Nothing else moves,
+// so a plan made afresh without the station may differ.
+pub fn Plan.retire(edit self, station: Str) fails PlanError {
+  @ledger.withdraw(station)
+  @ledger.offer_down_lines(@passes)
 }
 
 // What has been decided so far. A pass has no outcome while it's waiting to be offered.
@@ -54,6 +62,13 @@ fn Ledger.new(key: SharedKey, roster: Roster, equipment: Map<Text, Equipment>) -
   stations =
     Map.of(roster.stations(), name => (name, Station(equipment.get(name) else Equipment {})))
   Ledger { key, roster, stations, outcomes: Map() }
+}
+
+// Removes a station, and leaves its passes waiting to be offered again.
+fn Ledger.withdraw(edit self, station: Str) fails PlanError {
+  @roster.remove(station) catch _ { fail :unknown_station(station) }
+  _ = @stations.swap_remove(station)
+  @outcomes.retain((_, outcome) => not (outcome is :tracked(holder, _) and holder == station))
 }
 
 // Sweep 1.

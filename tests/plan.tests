@@ -128,3 +128,68 @@ test "bad equipment is refused" {
 }
 
 expect plan_of([]).schedule(each("svalbard", "kiruna", "tromso", "rooftop")).is_empty()
+
+test "a retired station's passes go to the others" {
+  var plan = plan_of([
+    seen_by(["svalbard", "kiruna", "tromso"], "p1", 0, 600),
+    seen_by(["kiruna"], "p4", 300, 900),
+    seen_by(["svalbard", "rooftop"], "p2", 2000, 2600),
+    seen_by(["svalbard"], "p3", 4000, 4600),
+  ])
+
+  expect plan.outcome(each("p1", "p2", "p3")) == :tracked("svalbard", 1)
+  expect plan.outcome("p4") == :tracked("kiruna", 1)
+
+  plan.retire("svalbard")
+  if each(false, true) {
+    expect plan.retire("svalbard") fails :unknown_station("svalbard")
+  }
+
+  expect plan.outcome("p4") == :tracked("kiruna", 1)
+  expect plan.outcome("p1") == :tracked("tromso", 1)
+  expect plan.outcome("p2") == :tracked("rooftop", 1)
+  expect plan.outcome("p3") == :unseen
+  expect plan.schedule("tromso") == [Booking { pass_id: "p1", antenna: 1, start: 0, end: 600 }]
+  expect plan.schedule("svalbard") fails :unknown_station("svalbard")
+}
+
+test "a busy pass stays busy, even if its line is now empty or has an idle standby" {
+  var plan = plan_of([
+    seen_by(["svalbard"], "p1", 0, 600),
+    seen_by(["svalbard"], "p2", 100, 700),
+    seen_by(["svalbard", "rooftop"], "p3", 200, 800),
+  ])
+
+  plan.retire("svalbard")
+  expect plan.outcome(each("p2", "p3")) == :busy
+  expect plan.schedule("rooftop").is_empty()
+}
+
+test "a retired station's passes are offered in their original order" {
+  // p5 starts first at svalbard, and p1 starts first at kiruna.
+  var (p1, p5) = (seen_by(["svalbard"], "p1", 100, 200), seen_by(["svalbard"], "p5", 0, 100))
+  p1.windows.push(Window { station: "kiruna", start: 300, end: 900 })
+  p5.windows.push(Window { station: "kiruna", start: 400, end: 900 })
+  var plan = plan_of([p1, p5])
+  expect plan.schedule("svalbard").size == 2
+
+  plan.retire("svalbard")
+  expect plan.outcome("p5") == :tracked("kiruna", 1)
+  expect plan.outcome("p1") == :busy
+}
+
+test "a retired station's pass doesn't displace one of a lower priority" {
+  passes = [
+    seen_by(["svalbard", "kiruna"], "p1", 0, 600, priority: 1),
+    seen_by(["kiruna"], "p2", 0, 600),
+  ]
+
+  var plan = plan_of(passes), smaller = four_stations()
+  plan.retire("svalbard")
+  expect plan.outcome("p1") == :busy and plan.outcome("p2") == :tracked("kiruna", 1)
+
+  // A plan that's made afresh does.
+  smaller.remove("svalbard")
+  afresh = Plan(shared_key(), smaller, passes)
+  expect afresh.outcome("p1") == :tracked("kiruna", 1) and afresh.outcome("p2") == :busy
+}
