@@ -43,22 +43,38 @@ PlanError is Shown {
 }
 
 pub fn check_passes(passes: [TimedPass]) fails PlanError {
+  claim succeeds == are_valid_passes(passes)
+
   var ids = Set<Str>()
-  for pass in passes {
+  for at, pass in passes {
+    invariant are_valid_passes(passes[..at])
+    invariant every id: Str {
+      ids.has(id) == any done in passes[..at] { done.id == id }
+    }
+
     if not ids.add(pass.id) { fail :repeated_id(pass.id) }
     check_windows(pass)
   }
 }
 
 fn check_windows(pass: TimedPass) fails PlanError {
+  claim succeeds == are_valid_windows(pass.windows)
+
   var stations = Set<Str>()
-  for window in pass.windows {
+  for at, window in pass.windows {
+    invariant are_valid_windows(pass.windows[..at])
+    invariant every name: Str {
+      stations.has(name) == any done in pass.windows[..at] { done.station == name }
+    }
+
     if not stations.add(window.station) { fail :two_windows(pass.id, window.station) }
     if window.end <= window.start { fail :empty_window(pass.id, window.station) }
   }
 }
 
 pub fn check_equipment(roster: Roster, equipment: Map<Text, Equipment>) fails PlanError {
+  claim succeeds == is_valid_equipment(roster, equipment)
+
   for station, gear in equipment {
     if roster.weight(station) is none { fail :unknown_station(station) }
     if not 1 <= gear.antennas <= max_antennas { fail :bad_antenna_count(station, gear.antennas) }
@@ -68,5 +84,24 @@ pub fn check_equipment(roster: Roster, equipment: Map<Text, Equipment>) fails Pl
         fail :no_such_antenna(station, downtime.antenna)
       }
     }
+  }
+}
+
+pub spec fn are_valid_passes(passes: [TimedPass]) -> Bool {
+  passes.all_distinct(pass => pass.id) and every pass in passes { are_valid_windows(pass.windows) }
+}
+
+pub spec fn are_valid_windows(windows: [Window]) -> Bool {
+  windows.all_distinct(window => window.station)
+    and every window in windows { window.start < window.end }
+}
+
+pub spec fn is_valid_equipment(roster: Roster, equipment: Map<Text, Equipment>) -> Bool {
+  every station, gear in equipment { roster.weight(station) is not none and is_valid_gear(gear) }
+}
+
+pub spec fn is_valid_gear(gear: Equipment) -> Bool {
+  1 <= gear.antennas <= 64 and every downtime in gear.downtimes {
+    downtime.start < downtime.end and 1 <= downtime.antenna <= gear.antennas
   }
 }
