@@ -1,29 +1,116 @@
 // Which stations are asked to take a pass, and the order in which passes are offered.
 import ./pass_lottery { Pass, Roster, SharedKey }
-import ./plan_input { TimedPass, Window }
+import ./plan_input { TimedPass, Window, are_valid_passes, are_valid_windows }
+import ./shared_key { PassKey }
+import ./ticket { Ticket, draw, ranks_before }
 
 // Returns the window of each station in the pass's line, with the lottery winner's first.
 pub fn line_of(key: SharedKey, roster: Roster, pass: TimedPass) -> List<Window> {
-  windows = Map.of(pass.windows, window => (window.station, window))
-  contest = Pass { id: pass.id, visible_to: windows.keys() }
+  proved require are_valid_windows(pass.windows)
+  claim every window in result {
+    pass.windows.has(window) and is_in_line(roster, pass, window)
+  }
+
+  claim every window in pass.windows {
+    if is_in_line(roster, pass, window) { result.has(window) }
+  }
+
+  claim every j in 0..result.size {
+    every i in 0..j {
+      stands_above(key, roster, pass.id, result[i].station, result[j].station)
+    }
+  }
+
+  contest = Pass { id: pass.id, visible_to: pass.windows.map(window => window.station) }
+  prove every window in pass.windows { contest.visible_to.has(window.station) }
   standings = roster.standings(key, contest)
   has_weight = standings.any(ticket => ticket.weight > 0)
-  standings
-    .filter(ticket => ticket.weight > 0 or not has_weight)
-    .map(ticket => windows[ticket.station])
+  prove has_weight == any window in pass.windows { (roster.weight(window.station) else 0) > 0 }
+  asked = standings.filter(ticket => ticket.weight > 0 or not has_weight)
+  prove every window in pass.windows {
+    if is_in_line(roster, pass, window) {
+      any ticket in asked { ticket.station == window.station }
+    }
+  }
+
+  prove every j in 0..asked.size {
+    every i in 0..j { ranks_before(asked[i], asked[j]) }
+  }
+
+  prove every ticket in asked {
+    ticket == draw(PassKey(key, pass.id), ticket.station, roster.weight(ticket.station) else 0)
+  }
+
+  prove every j in 0..asked.size {
+    every i in 0..j {
+      stands_above(key, roster, pass.id, asked[i].station, asked[j].station)
+    }
+  }
+
+  windows_for(asked, pass.windows)
+}
+
+fn windows_for(tickets: [Ticket], windows: [Window]) -> List<Window> {
+  proved require every ticket in tickets {
+    any window in windows { window.station == ticket.station }
+  }
+
+  claim result.size == tickets.size
+  claim every at, window in result {
+    window.station == tickets[at].station and windows.has(window)
+  }
+
+  by_station = Map.of(windows, window => (window.station, window))
+  tickets.map(ticket => by_station[ticket.station])
 }
 
 pub fn in_order(roster: Roster, passes: [TimedPass]) -> List<TimedPass> {
+  proved require are_valid_passes(passes)
+  claim is_permutation(result, passes) and are_valid_passes(result)
+  claim every j in 0..result.size {
+    every i in 0..j { goes_before(roster, result[i], result[j]) }
+  }
+
   // `~` reverses the order of Ints, and unlike `-` it can't overflow.
   passes.sorted_by(pass => (~pass.priority, earliest_start(roster, pass), pass.id[..]))
 }
 
 // A pass that no listed station can see takes no antenna, so it doesn't matter where that comes.
-fn earliest_start(roster: Roster, pass: TimedPass) -> u64 {
+pub fn earliest_start(roster: Roster, pass: TimedPass) -> u64 {
+  claim every window in pass.windows {
+    roster.weight(window.station) is none or result <= window.start
+  }
+
+  claim result == u64.max_value() or any window in pass.windows {
+    roster.weight(window.station) is not none and result == window.start
+  }
+
   var earliest = u64.max_value()
   for window in pass.windows {
     if roster.weight(window.station) is not none { earliest = min(earliest, window.start) }
   }
 
   earliest
+}
+
+// Whether the station with this window is in the pass's line.
+pub spec fn is_in_line(roster: Roster, pass: TimedPass, window: Window) -> Bool {
+  weight = roster.weight(window.station) else return false
+  weight > 0 or every other in pass.windows { (roster.weight(other.station) else 0) == 0 }
+}
+
+// Whether station `a` is above `b` in the lottery's standings for a pass.
+pub spec fn stands_above(key: SharedKey, roster: Roster, pass_id: Str, a: Str, b: Str) -> Bool {
+  pass_key = PassKey(key, pass_id)
+  ranks_before(
+    draw(pass_key, a, roster.weight(a) else 0),
+    draw(pass_key, b, roster.weight(b) else 0),
+  )
+}
+
+pub spec fn goes_before(roster: Roster, a: TimedPass, b: TimedPass) -> Bool {
+  if a.priority != b.priority { return a.priority > b.priority }
+  (a_start, b_start) = (earliest_start(roster, a), earliest_start(roster, b))
+  if a_start != b_start { return a_start < b_start }
+  a.id < b.id
 }
