@@ -7,6 +7,7 @@ must not panic
 must terminate
 
 import ./delay
+import ./ledger
 import ./plan
 import ./plan_input
 import ./shared_key { PassKey }
@@ -18,7 +19,7 @@ pub type Ticket = ticket.Ticket
 pub type Delay = delay.Delay
 
 pub type Plan = plan.Plan
-pub type Outcome = plan.Outcome
+pub type Outcome = ledger.Outcome
 pub type Booking = station.Booking
 pub type TimedPass = plan_input.TimedPass
 pub type Window = plan_input.Window
