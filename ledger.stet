@@ -31,9 +31,7 @@ pub type Ledger {
 pub fn Ledger.new(key: SharedKey, roster: Roster, equipment: Map<Text, Equipment>) -> Ledger {
   proved require is_valid_equipment(roster, equipment)
   claim identical(result.roster, roster) and result.outcomes.is_empty()
-  claim every name, station in result.stations {
-    station.gear == (equipment.get(name) else Equipment {})
-  }
+  claim result.is_equipped_with(equipment)
 
   stations =
     Map.of(roster.stations(), name => (name, Station(equipment.get(name) else Equipment {})))
@@ -61,8 +59,21 @@ pub fn Ledger.withdraw(edit self, station: Str) fails PlanError {
   @outcomes.retain((_, outcome) => not (outcome is :tracked(holder, _) and holder == station))
 }
 
+// Gives an outcome to each of the passes, which are all those of one priority, in order.
+pub fn Ledger.plan_priority(edit self, passes: [TimedPass]) {
+  proved require are_valid_passes(passes)
+  proved require every pass in passes { not @outcomes.has(pass.id) }
+  claim @extends(old self) and @adds_only(old self, passes)
+  claim every pass in passes { @is_settled(pass) }
+
+  @offer_to_winners(passes)
+  spec halfway = self
+  @offer_down_lines(passes)
+  proof @keeps_settled(halfway, passes)
+}
+
 // Sweep 1.
-pub fn Ledger.offer_to_winners(edit self, passes: [TimedPass]) {
+fn Ledger.offer_to_winners(edit self, passes: [TimedPass]) {
   proved require are_valid_passes(passes)
   proved require every pass in passes { not @outcomes.has(pass.id) }
   claim @extends(old self) and @adds_only(old self, passes)
@@ -126,6 +137,10 @@ fn Ledger.offer(edit self, pass_id: Str, window: Window) -> Bool {
   true
 }
 
+pub spec fn Ledger.is_equipped_with(self, equipment: Map<Text, Equipment>) -> Bool {
+  every name, station in @stations { station.gear == (equipment.get(name) else Equipment {}) }
+}
+
 pub spec fn Ledger.is_at(self, pass_id: Str, station: Str) -> Bool {
   @outcomes.get(pass_id) is some(:tracked(holder, _)) and holder == station
 }
@@ -162,9 +177,7 @@ pub spec fn Ledger.extends(self, earlier: Ledger) -> Bool {
   identical(@roster, earlier.roster)
     and (every id, outcome in earlier.outcomes { @outcomes.get(id) == outcome })
     and every name, before in earlier.stations {
-      @stations.get(name) is some(station)
-        and station.gear == before.gear
-        and every booking in before.bookings { station.bookings.has(booking) }
+      @stations.get(name) is some(station) and station.extends(before)
     }
 }
 
@@ -172,5 +185,14 @@ pub spec fn Ledger.extends(self, earlier: Ledger) -> Bool {
 pub spec fn Ledger.adds_only(self, earlier: Ledger, passes: [TimedPass]) -> Bool {
   every id, _ in @outcomes {
     earlier.outcomes.has(id) or any pass in passes { pass.id == id }
+  }
+}
+
+// More bookings never make room, so an outcome stays true.
+pub proof fn Ledger.keeps_settled(self, earlier: Ledger, passes: [TimedPass]) {
+  require @extends(earlier)
+
+  claim every pass in passes {
+    if earlier.is_settled(pass) { @is_settled(pass) }
   }
 }

@@ -4,11 +4,21 @@
 import ./asking { in_order }
 import ./ledger { Ledger, Outcome }
 import ./pass_lottery { Roster, SharedKey }
-import ./plan_input { Equipment, PlanError, TimedPass, check_equipment, check_passes }
+import ./plan_input {
+  Equipment, PlanError, TimedPass, are_valid_passes, check_equipment, check_passes,
+  is_valid_equipment,
+}
 import ./station { Booking }
 
 // The passes stay in their original order, though a retirement may change their earliest starts.
 pub type Plan { passes: List<TimedPass>, ledger: Ledger }
+  claim are_valid_passes(@passes)
+  claim every id, _ in @ledger.outcomes {
+    any pass in @passes { pass.id == id }
+  }
+  claim every pass in @passes {
+    @ledger.is_settled(pass) or @ledger.outcomes.get(pass.id) == :busy
+  }
 
 // A station that `equipment` leaves out has the default: one antenna, which is always ready.
 pub fn Plan.new(
@@ -17,26 +27,55 @@ pub fn Plan.new(
   passes: [TimedPass],
   equipment: Map<Text, Equipment> = Map(),
 ) -> Plan fails PlanError {
+  claim succeeds == (are_valid_passes(passes) and is_valid_equipment(roster, equipment))
+  claim if succeeds {
+    is_permutation(result.passes, passes) and identical(result.ledger.roster, roster)
+  }
+
+  claim if succeeds { result.ledger.is_equipped_with(equipment) }
+  claim if succeeds {
+    every pass in passes { result.ledger.is_settled(pass) }
+  }
+
   check_passes(passes)
   check_equipment(roster, equipment)
 
   ordered = in_order(roster, passes)
   var ledger = Ledger(key, roster, equipment)
-  for same_priority in ordered.chunks_by(pass => pass.priority) {
-    ledger.offer_to_winners(same_priority)
-    ledger.offer_down_lines(same_priority)
+  spec blank = ledger
+  var done = 0
+  while done < ordered.size {
+    invariant 0 <= done <= ordered.size
+    invariant ledger.extends(blank) and ledger.adds_only(blank, ordered[..done])
+    invariant every pass in ordered[..done] { ledger.is_settled(pass) }
+
+    priority = ordered[done].priority
+    end = done + ordered[done..].partition_point(pass => pass.priority == priority)
+    spec earlier = ledger
+    ledger.plan_priority(ordered[done..end])
+    proof ledger.keeps_settled(earlier, ordered[..done])
+    done = end
   }
 
   Plan { passes: ordered, ledger }
 }
 
 pub fn Plan.outcome(self, pass_id: Str) -> Outcome fails PlanError {
+  claim succeeds == any pass in @passes { pass.id == pass_id }
+  claim if succeeds { result == @ledger.outcomes.get(pass_id) }
+
   @ledger.outcomes.get(pass_id) else fail :unknown_pass(pass_id)
 }
 
 // Returns the station's passes, by start and then by antenna. An unknown name is refused, or a
 // station that misspelled its own would track nothing.
 pub fn Plan.schedule(self, station: Str) -> List<Booking> fails PlanError {
+  claim succeeds == (@ledger.roster.weight(station) is not none)
+  claim if succeeds { is_permutation(result, @ledger.stations[station].bookings) }
+  claim if succeeds {
+    result.sorted((a, b) => (a.start, a.antenna) < (b.start, b.antenna))
+  }
+
   listed = @ledger.stations.get(station) else fail :unknown_station(station)
   listed.schedule()
 }
@@ -44,6 +83,24 @@ pub fn Plan.schedule(self, station: Str) -> List<Booking> fails PlanError {
 // Takes a station off the plan's roster, and offers its passes to the others. Nothing else moves,
 // so a plan made afresh without the station may differ.
 pub fn Plan.retire(edit self, station: Str) fails PlanError {
+  spec before = old @ledger
+
+  claim fails == (before.roster.weight(station) is none)
+  claim if fails { identical(self, old self) }
+  claim @passes == old @passes
+  claim @ledger.roster.weight(station) is none
+    and @ledger.roster.matches_apart_from(before.roster, station)
+  claim every name, kept in @ledger.stations { kept.extends(before.stations[name]) }
+  claim if succeeds {
+    every pass in @passes {
+      if before.is_at(pass.id, station) {
+        @ledger.is_settled(pass)
+      } else {
+        @ledger.outcomes.get(pass.id) == before.outcomes.get(pass.id)
+      }
+    }
+  }
+
   @ledger.withdraw(station)
   @ledger.offer_down_lines(@passes)
 }

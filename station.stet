@@ -104,3 +104,8 @@ pub spec fn is_safe(gear: Equipment, bookings: [Booking]) -> Bool {
       )
   }
 }
+
+// Whether it has the same equipment as it had earlier, and has lost no booking.
+pub spec fn Station.extends(self, earlier: Station) -> Bool {
+  @gear == earlier.gear and every booking in earlier.bookings { @bookings.has(booking) }
+}
