@@ -11,7 +11,7 @@ import ./plan_input {
 import ./station { Booking }
 
 // The passes stay in their original order, though a retirement may change their earliest starts.
-pub type Plan { passes: List<TimedPass>, ledger: Ledger }
+pub type Plan { internal readonly passes: List<TimedPass>, internal readonly ledger: Ledger }
   claim are_valid_passes(@passes)
   claim every id, _ in @ledger.outcomes {
     any pass in @passes { pass.id == id }

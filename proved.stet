@@ -4,9 +4,11 @@
 // The line in pass_lottery.stet only covers what that file imports, which leaves out this one.
 must be proved
 
-import ./pass_lottery { Pass, Roster, SharedKey }
+import ./asking { is_in_line }
+import ./pass_lottery { Booking, Equipment, Pass, Plan, Roster, SharedKey, TimedPass }
 import ./published
 import ./shared_key { PassKey }
+import ./station { is_full }
 import ./ticket { draw, weight_only_helps }
 
 // Two stations agree, however each of them built its roster or listed who can see the pass. They
@@ -129,4 +131,93 @@ pub proof fn next_in_line_wins(
   next = standings[place]
   prove later.weight(next.station) == next.weight
   prove later.is_first(key, pass.id, pass.visible_to, next.station)
+}
+
+spec fn occupies(gear: Equipment, booking: Booking, antenna: Int, second: Int) -> Bool {
+  booking.antenna == antenna and booking.start <= second < booking.end + gear.turnaround
+}
+
+// In any plan, on any second, an antenna has at most one pass, and none while it's down.
+pub proof fn antennas_do_one_thing(plan: Plan, station: Str, antenna: Int, second: i128) {
+  require plan.ledger.stations.has(station)
+
+  spec gear = plan.ledger.stations[station].gear
+  spec schedule = plan.schedule(station)
+
+  claim schedule.all_distinct(booking => booking.pass_id)
+  claim every booking in schedule {
+    if occupies(gear, booking, antenna, second) {
+      1 <= antenna <= gear.antennas
+        and (every other in schedule {
+          other == booking or not occupies(gear, other, antenna, second)
+        })
+        and every down in gear.downtimes {
+          not (down.antenna == antenna and down.start <= second < down.end)
+        }
+    }
+  }
+}
+
+// A pass is in the schedule of just the station that its outcome names, with that station's window.
+// That station is no standby, unless only standbys can see the pass.
+pub proof fn schedules_match_outcomes(plan: Plan, pass: TimedPass, station: Str, antenna: Int) {
+  require plan.passes.has(pass)
+
+  spec roster = plan.ledger.roster
+
+  claim (plan.outcome(pass.id) is :tracked(holder, used) and holder == station and used == antenna)
+    == (roster.weight(station) is not none and any booking in plan.schedule(station) {
+      booking.pass_id == pass.id and booking.antenna == antenna
+    })
+
+  claim if roster.weight(station) is some(weight) {
+    every booking in plan.schedule(station) {
+      if booking.pass_id == pass.id {
+        (any window in pass.windows {
+          (window.station, window.start, window.end) == (station, booking.start, booking.end)
+        })
+          and (weight > 0
+            or every window in pass.windows { (roster.weight(window.station) else 0) == 0 })
+      }
+    }
+  }
+}
+
+// If a new plan drops a pass, then each antenna in its line is down or occupied for some of the
+// time.
+pub proof fn no_pass_is_dropped_needlessly(
+  key: SharedKey,
+  roster: Roster,
+  passes: [TimedPass],
+  equipment: Map<Text, Equipment>,
+  pass: TimedPass,
+) {
+  require passes.has(pass)
+
+  claim if Plan(key, roster, passes, equipment) returns plan {
+    plan.outcome(pass.id) is :tracked(_, _) or every window in pass.windows {
+      if is_in_line(roster, pass, window) {
+        is_full(
+          equipment.get(window.station) else Equipment {},
+          plan.schedule(window.station),
+          window,
+        )
+      }
+    }
+  }
+}
+
+// Only a retired station's passes move, and every other station keeps all that it was to track.
+pub fn retire_moves_only_its_passes(edit plan: Plan, retired: Str, pass: TimedPass, other: Str) {
+  require plan.passes.has(pass)
+
+  spec before = (old plan).outcome(pass.id)
+
+  claim not (plan.outcome(pass.id) is :tracked(holder, _) and holder == retired)
+  claim (before is :tracked(holder, _) and holder == retired) or plan.outcome(pass.id) == before
+  claim if other != retired and (old plan).schedule(other) returns schedule {
+    every booking in schedule { plan.schedule(other).has(booking) }
+  }
+
+  plan.retire(retired)
 }
