@@ -193,3 +193,52 @@ test "a retired station's pass doesn't displace one of a lower priority" {
   afresh = Plan(shared_key(), smaller, passes)
   expect afresh.outcome("p1") == :tracked("kiruna", 1) and afresh.outcome("p2") == :busy
 }
+
+// One letter for each pass: its station's initial, which is a capital on antenna 2.
+fn initials(plan: Plan, passes: [TimedPass]) -> Text {
+  passes
+    .map(pass => match plan.outcome(pass.id) {
+      :tracked(station, antenna) => if antenna == 2 {
+        station[..1].upper_ascii()
+      } else {
+        "{station[..1]}"
+      }
+      :busy => "-"
+      :unseen => "?"
+    })
+    .join("")
+}
+
+// These came from a separate implementation. If they change, old and new stations will disagree.
+test "plans are the same in every version" {
+  passes = List.filled_by(64, number => {
+    var pass = TimedPass { id: "p{number}", priority: number % 3 - 1, windows: [] }
+    for bit, station in ["svalbard", "kiruna", "tromso", "rooftop", "troll"] {
+      if ((number * 7) >> bit) % 2 == 0 { continue }
+      start = u64(number * 37 % 50 * 150 + bit * 40)
+      pass.windows.push(Window { station, start, end: start + u64(300 + number % 4 * 100) })
+    }
+
+    pass
+  })
+
+  downtimes: List<Downtime> = [
+    Downtime { antenna: 1, start: 1000, end: 2500 },
+    Downtime { antenna: 1, start: 2000, end: 3000 },
+    Downtime { antenna: 2, start: 6000, end: 6500 },
+  ]
+
+  var equipment = Map<Text, Equipment>()
+  equipment["svalbard"] = Equipment { antennas: 2, turnaround: 60, downtimes }
+  equipment["kiruna"] = Equipment { turnaround: 120 }
+
+  var plan = Plan(shared_key(), four_stations(), passes, equipment)
+  expect initials(plan, passes)
+    == "?kt-tS-SrktttSk-?s-StS-srst-tk-S?s-stSk-rt--tS-s?-k--k--r--s--k-"
+  plan.retire("kiruna")
+  expect initials(plan, passes)
+    == "?-t-tS-Sr-tttS?-?s-StS-srst-tS-S?s-stSr-rt--tS-s?-t-----r--s--?-"
+  plan.retire("svalbard")
+  expect initials(plan, passes)
+    == "?-t-t?-?r-ttt-?-?---t?-?r-t-t---?---t?r-rt--tr--?-t-----r-----?-"
+}
