@@ -12,7 +12,7 @@ mkdir "$copy/caller"
 expect_refused() {
   cat > "$copy/caller/main.stet" <<STET
 import json
-import pass_lottery { SharedKey }
+import pass_lottery { Plan, Roster, SharedKey }
 
 fn main() {
   key = SharedKey([7; 16])
@@ -32,3 +32,8 @@ expect_refused private-field 'Console.print("{key.bytes[0]}")'
 expect_refused not-printable 'Console.print("{key}")'
 expect_refused interpolation-type 'Log.line("{key}")'
 expect_refused unmet-trait 'Console.print(json.encode(key))'
+
+# A plan keeps the key, for when a station retires.
+expect_refused not-printable 'Console.print("{Plan(key, Roster(), [])}")'
+expect_refused interpolation-type 'Log.line("{Plan(key, Roster(), [])}")'
+expect_refused unmet-trait 'Console.print(json.encode(Plan(key, Roster(), [])))'
