@@ -7,19 +7,7 @@ import ./ticket { Ticket, draw, ranks_before }
 // Returns the window of each station in the pass's line, with the lottery winner's first.
 pub fn line_of(key: SharedKey, roster: Roster, pass: TimedPass) -> List<Window> {
   proved require are_valid_windows(pass.windows)
-  claim every window in result {
-    pass.windows.has(window) and is_in_line(roster, pass, window)
-  }
-
-  claim every window in pass.windows {
-    if is_in_line(roster, pass, window) { result.has(window) }
-  }
-
-  claim every j in 0..result.size {
-    every i in 0..j {
-      stands_above(key, roster, pass.id, result[i].station, result[j].station)
-    }
-  }
+  claim is_line(key, roster, pass, result)
 
   contest = Pass { id: pass.id, visible_to: pass.windows.map(window => window.station) }
   prove every window in pass.windows { contest.visible_to.has(window.station) }
@@ -93,6 +81,20 @@ pub fn earliest_start(roster: Roster, pass: TimedPass) -> u64 {
   earliest
 }
 
+pub spec fn is_line(key: SharedKey, roster: Roster, pass: TimedPass, line: [Window]) -> Bool {
+  (every window in line {
+    pass.windows.has(window) and is_in_line(roster, pass, window)
+  })
+    and (every window in pass.windows {
+      if is_in_line(roster, pass, window) { line.has(window) }
+    })
+    and every j in 0..line.size {
+      every i in 0..j {
+        stands_above(key, roster, pass.id, line[i].station, line[j].station)
+      }
+    }
+}
+
 // Whether the station with this window is in the pass's line.
 pub spec fn is_in_line(roster: Roster, pass: TimedPass, window: Window) -> Bool {
   weight = roster.weight(window.station) else return false
@@ -101,6 +103,8 @@ pub spec fn is_in_line(roster: Roster, pass: TimedPass, window: Window) -> Bool 
 
 // Whether station `a` is above `b` in the lottery's standings for a pass.
 pub spec fn stands_above(key: SharedKey, roster: Roster, pass_id: Str, a: Str, b: Str) -> Bool {
+  opaque
+
   pass_key = PassKey(key, pass_id)
   ranks_before(
     draw(pass_key, a, roster.weight(a) else 0),

@@ -4,7 +4,11 @@ import ./pass_lottery { Roster, SharedKey }
 import ./plan_input {
   Equipment, PlanError, TimedPass, Window, are_valid_passes, are_valid_windows, is_valid_equipment,
 }
-import ./station { Booking, Station, is_full }
+import ./plan_steps {
+  Decision, Federation, is_free, lowest_antenna, offer_follows_line, offered, swept,
+  without_station,
+}
+import ./station { Booking, Station, has_room, is_full }
 
 // A tracked pass has a station and an antenna. An unseen one had nobody in its line.
 pub type Outcome = tracked(Text, Int) | unseen | busy
@@ -15,7 +19,10 @@ pub type Ledger {
   pub readonly roster: Roster,
   pub readonly stations: Map<Text, Station>,
   pub readonly outcomes: Map<Text, Outcome>,
+  equipment: ProofOnly<Map<Text, Equipment>>,
+  pub readonly decisions: ProofOnly<List<Decision>>,
 }
+  claim @is_equipped_with(@equipment)
   claim every name: Text { @stations.has(name) == (@roster.weight(name) is not none) }
 
   // Each booking is its pass's only one, and agrees with its outcome.
@@ -28,14 +35,47 @@ pub type Ledger {
     }
   }
 
+  // The decisions say just what the outcomes and the bookings do.
+  claim every id, _ in @outcomes {
+    any decision in @decisions { decision.pass_id == id }
+  }
+  claim every decision in @decisions {
+    @outcomes.get(decision.pass_id) == decision.outcome
+      and if decision.outcome is :tracked(holder, antenna) {
+        @stations.get(holder) is some(station) and station.bookings.has(Booking {
+          pass_id: decision.pass_id,
+          antenna,
+          start: decision.start,
+          end: decision.end,
+        })
+      }
+  }
+  claim every name, station in @stations {
+    every booking in station.bookings {
+      @decisions.has(Decision {
+        pass_id: booking.pass_id,
+        outcome: :tracked(name, booking.antenna),
+        start: booking.start,
+        end: booking.end,
+      })
+    }
+  }
+
 pub fn Ledger.new(key: SharedKey, roster: Roster, equipment: Map<Text, Equipment>) -> Ledger {
   proved require is_valid_equipment(roster, equipment)
-  claim identical(result.roster, roster) and result.outcomes.is_empty()
-  claim result.is_equipped_with(equipment)
+  claim identical(result.federation(), Federation { key, roster, equipment })
+  claim result.outcomes.is_empty() and result.decisions.size == 0
 
   stations =
     Map.of(roster.stations(), name => (name, Station(equipment.get(name) else Equipment {})))
-  Ledger { key, roster, stations, outcomes: Map() }
+  Ledger {
+    key,
+    roster,
+    stations,
+    outcomes: Map(),
+    equipment: proof_only(equipment),
+    decisions: proof_only([]),
+  }
 }
 
 // Removes a station, and leaves its passes waiting to be offered again.
@@ -54,9 +94,13 @@ pub fn Ledger.withdraw(edit self, station: Str) fails PlanError {
     }
   }
 
+  claim identical(@federation(), Federation { ..(old self).federation(), roster: @roster })
+  claim if succeeds { @decisions == without_station(old @decisions, station) }
+
   @roster.remove(station) catch _ { fail :unknown_station(station) }
   _ = @stations.swap_remove(station)
   @outcomes.retain((_, outcome) => not (outcome is :tracked(holder, _) and holder == station))
+  @decisions = proof_only(without_station(@decisions, station))
 }
 
 // Gives an outcome to each of the passes, which are all those of one priority, in order.
@@ -65,6 +109,8 @@ pub fn Ledger.plan_priority(edit self, passes: [TimedPass]) {
   proved require every pass in passes { not @outcomes.has(pass.id) }
   claim @extends(old self) and @adds_only(old self, passes)
   claim every pass in passes { @is_settled(pass) }
+  claim @decisions
+    == swept(@federation(), swept(@federation(), old @decisions, passes, :winners), passes, :lines)
 
   @offer_to_winners(passes)
   spec halfway = self
@@ -78,13 +124,28 @@ fn Ledger.offer_to_winners(edit self, passes: [TimedPass]) {
   proved require every pass in passes { not @outcomes.has(pass.id) }
   claim @extends(old self) and @adds_only(old self, passes)
   claim every pass in passes { not @outcomes.has(pass.id) or @is_settled(pass) }
+  claim @decisions == swept(@federation(), old @decisions, passes, :winners)
 
   for at, pass in passes {
+    invariant @decisions == swept(@federation(), old @decisions, passes[..at], :winners)
     invariant @extends(old self) and @adds_only(old self, passes[..at])
     invariant every done in passes[..at] { not @outcomes.has(done.id) or @is_settled(done) }
 
-    if line_of(@key, @roster, pass).first() is some(winner) { _ = @offer(pass.id, winner) }
+    @offer_to_winner(pass)
   }
+}
+
+fn Ledger.offer_to_winner(edit self, pass: TimedPass) {
+  proved require are_valid_windows(pass.windows) and not @outcomes.has(pass.id)
+  claim @extends(old self) and @adds_only(old self, [pass])
+  claim not @outcomes.has(pass.id) or @is_settled(pass)
+  claim @decisions == offered(@federation(), old @decisions, pass, :winners)
+
+  line = line_of(@key, @roster, pass)
+  proof offer_follows_line(@federation(), @decisions, pass, :winners, line, 0)
+  winner = line.first() else return
+  if @offer(pass.id, winner) { return }
+  proof offer_follows_line(@federation(), @decisions, pass, :winners, line, 1)
 }
 
 // Sweep 2, which gives an outcome to each of the passes that has none.
@@ -92,8 +153,10 @@ pub fn Ledger.offer_down_lines(edit self, passes: [TimedPass]) {
   proved require are_valid_passes(passes)
   claim @extends(old self) and @adds_only(old self, passes)
   claim every pass in passes { (old @outcomes).has(pass.id) or @is_settled(pass) }
+  claim @decisions == swept(@federation(), old @decisions, passes, :lines)
 
   for at, pass in passes {
+    invariant @decisions == swept(@federation(), old @decisions, passes[..at], :lines)
     invariant @extends(old self) and @adds_only(old self, passes[..at])
     invariant every done in passes[..at] { (old @outcomes).has(done.id) or @is_settled(done) }
 
@@ -104,16 +167,23 @@ pub fn Ledger.offer_down_lines(edit self, passes: [TimedPass]) {
 fn Ledger.offer_down_line(edit self, pass: TimedPass) {
   proved require are_valid_windows(pass.windows) and not @outcomes.has(pass.id)
   claim @extends(old self) and @adds_only(old self, [pass]) and @is_settled(pass)
+  claim @decisions == offered(@federation(), old @decisions, pass, :lines)
 
   line = line_of(@key, @roster, pass)
   for at, window in line {
     invariant @extends(old self) and identical(@outcomes, old @outcomes)
     invariant every asked in line[..at] { @is_full_for(asked) }
+    invariant @decisions == old @decisions
+    invariant every asked in line[..at] { lowest_antenna(@federation(), @decisions, asked) == 0 }
 
+    proof offer_follows_line(@federation(), @decisions, pass, :lines, line, at)
     if @offer(pass.id, window) { return }
   }
 
-  @outcomes[pass.id] = if line.is_empty() { :unseen } else { :busy }
+  proof offer_follows_line(@federation(), @decisions, pass, :lines, line, line.size)
+  outcome: Outcome = if line.is_empty() { :unseen } else { :busy }
+  @decisions = proof_only(@decisions + [Decision { pass_id: pass.id, outcome, start: 0, end: 0 }])
+  @outcomes[pass.id] = outcome
 }
 
 // Returns whether the window's station had room, and so took the pass.
@@ -132,9 +202,41 @@ fn Ledger.offer(edit self, pass_id: Str, window: Window) -> Bool {
     @is_full_for(window) and identical(@outcomes, old @outcomes)
   }
 
+  spec lowest = lowest_antenna((old self).federation(), old @decisions, window)
+  claim result == (lowest > 0)
+  claim @decisions
+    == if result {
+      old @decisions + [
+        Decision {
+          pass_id,
+          outcome: :tracked(window.station, lowest),
+          start: window.start,
+          end: window.end,
+        },
+      ]
+    } else {
+      old @decisions
+    }
+
+  prove every antenna in 1..=@stations[window.station].gear.antennas {
+    is_free(@federation(), @decisions, window, antenna) == has_room(
+      @stations[window.station].gear,
+      @stations[window.station].bookings,
+      antenna,
+      window,
+    )
+  }
+
   antenna = @stations[window.station].book(pass_id, window) else return false
-  @outcomes[pass_id] = :tracked(window.station, antenna)
+  outcome = Outcome.tracked(window.station, antenna)
+  @decisions =
+    proof_only(@decisions + [Decision { pass_id, outcome, start: window.start, end: window.end }])
+  @outcomes[pass_id] = outcome
   true
+}
+
+pub spec fn Ledger.federation(self) -> Federation {
+  Federation { key: @key, roster: @roster, equipment: @equipment }
 }
 
 pub spec fn Ledger.is_equipped_with(self, equipment: Map<Text, Equipment>) -> Bool {
@@ -174,7 +276,7 @@ pub spec fn Ledger.is_settled(self, pass: TimedPass) -> Bool {
 
 // Whether it has kept all that was in an earlier ledger.
 pub spec fn Ledger.extends(self, earlier: Ledger) -> Bool {
-  identical(@roster, earlier.roster)
+  identical(@federation(), earlier.federation())
     and (every id, outcome in earlier.outcomes { @outcomes.get(id) == outcome })
     and every name, before in earlier.stations {
       @stations.get(name) is some(station) and station.extends(before)

@@ -1,13 +1,14 @@
 // Plans passes around busy antennas, as README.md's "How a plan is made" says.
 //
 // Stations don't upgrade together, so the plan for a given input must never change.
-import ./asking { in_order }
+import ./asking { goes_before, in_order }
 import ./ledger { Ledger, Outcome }
 import ./pass_lottery { Roster, SharedKey }
 import ./plan_input {
   Equipment, PlanError, TimedPass, are_valid_passes, check_equipment, check_passes,
   is_valid_equipment,
 }
+import ./plan_steps { Federation, planned, swept, without_station }
 import ./station { Booking }
 
 // The passes stay in their original order, though a retirement may change their earliest starts.
@@ -29,10 +30,14 @@ pub fn Plan.new(
 ) -> Plan fails PlanError {
   claim succeeds == (are_valid_passes(passes) and is_valid_equipment(roster, equipment))
   claim if succeeds {
-    is_permutation(result.passes, passes) and identical(result.ledger.roster, roster)
+    is_permutation(result.passes, passes)
+      and (every j in 0..passes.size {
+        every i in 0..j { goes_before(roster, result.passes[i], result.passes[j]) }
+      })
+      and identical(result.ledger.federation(), Federation { key, roster, equipment })
+      and result.ledger.decisions == planned(result.ledger.federation(), result.passes)
   }
 
-  claim if succeeds { result.ledger.is_equipped_with(equipment) }
   claim if succeeds {
     every pass in passes { result.ledger.is_settled(pass) }
   }
@@ -48,9 +53,12 @@ pub fn Plan.new(
     invariant 0 <= done <= ordered.size
     invariant ledger.extends(blank) and ledger.adds_only(blank, ordered[..done])
     invariant every pass in ordered[..done] { ledger.is_settled(pass) }
+    invariant if 0 < done < ordered.size { ordered[done - 1].priority > ordered[done].priority }
+    invariant ledger.decisions == planned(ledger.federation(), ordered[..done])
 
     priority = ordered[done].priority
     end = done + ordered[done..].partition_point(pass => pass.priority == priority)
+    prove ordered[..end].find_where(pass => pass.priority == priority) == done
     spec earlier = ledger
     ledger.plan_priority(ordered[done..end])
     proof ledger.keeps_settled(earlier, ordered[..done])
@@ -101,6 +109,24 @@ pub fn Plan.retire(edit self, station: Str) fails PlanError {
     }
   }
 
+  claim identical(@ledger.federation(), Federation {
+    ..before.federation(),
+    roster: @ledger.roster,
+  })
+
+  claim if succeeds {
+    @ledger.decisions
+      == swept(@ledger.federation(), without_station(before.decisions, station), @passes, :lines)
+  }
+
   @ledger.withdraw(station)
+  prove every pass in @passes {
+    if before.is_settled(pass) and not before.is_at(pass.id, station) {
+      @ledger.is_settled(pass) or @ledger.outcomes.get(pass.id) == :busy
+    }
+  }
+
+  spec withdrawn = @ledger
   @ledger.offer_down_lines(@passes)
+  proof @ledger.keeps_settled(withdrawn, @passes)
 }
