@@ -4,8 +4,10 @@
 // The line in pass_lottery.stet only covers what that file imports, which leaves out this one.
 must be proved
 
+import ./agreement { are_in_step, same_federation, same_passes }
 import ./asking { is_in_line }
 import ./pass_lottery { Booking, Equipment, Pass, Plan, Roster, SharedKey, TimedPass }
+import ./plan_steps { Federation, without_station }
 import ./published
 import ./shared_key { PassKey }
 import ./station { is_full }
@@ -220,4 +222,60 @@ pub fn retire_moves_only_its_passes(edit plan: Plan, retired: Str, pass: TimedPa
   }
 
   plan.retire(retired)
+}
+
+// Two stations with the same inputs make plans that are in step, however each lists its roster,
+// passes, windows, equipment and downtimes.
+pub proof fn new_plans_agree(
+  ours: Federation,
+  theirs: Federation,
+  our_passes: [TimedPass],
+  their_passes: [TimedPass],
+) {
+  require same_federation(ours, theirs), same_passes(our_passes, their_passes)
+
+  claim if Plan(ours.key, ours.roster, our_passes, ours.equipment) returns our_plan
+      and Plan(theirs.key, theirs.roster, their_passes, theirs.equipment) returns their_plan {
+    are_in_step(our_plan, their_plan)
+  }
+
+  if Plan(ours.key, ours.roster, our_passes, ours.equipment) returns our_plan
+      and Plan(theirs.key, theirs.roster, their_passes, theirs.equipment) returns their_plan {
+    agreement.orders_agree(ours.roster, theirs.roster, our_plan.passes, their_plan.passes)
+    agreement.priorities_agree(ours, theirs, our_plan.passes, their_plan.passes)
+  }
+}
+
+// They stay in step when both retire the same station.
+pub fn retirements_agree(edit ours: Plan, edit theirs: Plan, station: Str) {
+  proved require are_in_step(ours, theirs)
+  claim are_in_step(ours, theirs)
+
+  spec kept = without_station(ours.ledger.decisions, station)
+  ours.retire(station) catch _ {}
+  theirs.retire(station) catch _ {}
+  proof agreement.sweeps_agree(
+    ours.ledger.federation(),
+    theirs.ledger.federation(),
+    kept,
+    ours.passes,
+    theirs.passes,
+    :lines,
+  )
+}
+
+// Plans that are in step give the same answers.
+pub proof fn answers_agree(ours: Plan, theirs: Plan, pass_id: Str, station: Str) {
+  require are_in_step(ours, theirs)
+
+  claim if ours.outcome(pass_id) returns outcome { theirs.outcome(pass_id) == outcome }
+  claim if ours.schedule(station) returns schedule { theirs.schedule(station) == schedule }
+
+  if ours.schedule(station) returns schedule and theirs.schedule(station) returns other {
+    agreement.bookings_agree(ours.ledger, theirs.ledger, station)
+    agreement.bookings_agree(theirs.ledger, ours.ledger, station)
+    prove every booking in schedule { other.has(booking) }
+    prove every booking in other { schedule.has(booking) }
+    same_members_sorted(schedule, other, (a, b) => (a.start, a.antenna) < (b.start, b.antenna))
+  }
 }

@@ -1,0 +1,207 @@
+// Shows that the steps of a plan don't depend on how anything is listed. This file is only here for
+// its proofs, which proved.stet uses.
+import ./asking { earliest_start, goes_before, is_in_line, stands_above }
+import ./ledger { Ledger }
+import ./pass_lottery { Equipment, Plan, Roster, TimedPass, Window }
+import ./plan_input { are_valid_passes, are_valid_windows }
+import ./plan_steps {
+  Decision, Federation, Sweep, gear_of, is_free, lowest_antenna, offered, planned, swept, takes,
+}
+
+pub spec fn same_items<T: Exact>(a: [T], b: [T]) -> Bool {
+  (every item in a { b.has(item) }) and every item in b { a.has(item) }
+}
+
+spec fn same_gear(a: Equipment, b: Equipment) -> Bool {
+  a.antennas == b.antennas and a.turnaround == b.turnaround and same_items(a.downtimes, b.downtimes)
+}
+
+spec fn same_roster(a: Roster, b: Roster) -> Bool {
+  every name: Text { a.weight(name) == b.weight(name) }
+}
+
+pub spec fn same_federation(a: Federation, b: Federation) -> Bool {
+  identical(a.key, b.key)
+    and same_roster(a.roster, b.roster)
+    and every name: Text { same_gear(gear_of(a, name), gear_of(b, name)) }
+}
+
+spec fn same_pass(a: TimedPass, b: TimedPass) -> Bool {
+  a.id == b.id and a.priority == b.priority and same_items(a.windows, b.windows)
+}
+
+pub spec fn same_passes(ours: [TimedPass], theirs: [TimedPass]) -> Bool {
+  (every a in ours {
+    any b in theirs { same_pass(a, b) }
+  })
+    and every b in theirs {
+      any a in ours { same_pass(a, b) }
+    }
+}
+
+spec fn same_order(ours: [TimedPass], theirs: [TimedPass]) -> Bool {
+  ours.size == theirs.size and every at in 0..ours.size { same_pass(ours[at], theirs[at]) }
+}
+
+// Whether two plans have made the same decisions, and would go on to.
+pub spec fn are_in_step(ours: Plan, theirs: Plan) -> Bool {
+  same_federation(ours.ledger.federation(), theirs.ledger.federation())
+    and same_order(ours.passes, theirs.passes)
+    and ours.ledger.decisions == theirs.ledger.decisions
+}
+
+spec fn is_ordered(roster: Roster, passes: [TimedPass]) -> Bool {
+  every j in 0..passes.size {
+    every i in 0..j { goes_before(roster, passes[i], passes[j]) }
+  }
+}
+
+proof fn starts_agree(our_roster: Roster, their_roster: Roster, a: TimedPass, b: TimedPass) {
+  require same_roster(our_roster, their_roster)
+
+  claim if same_pass(a, b) {
+    earliest_start(our_roster, a) == earliest_start(their_roster, b)
+  }
+}
+
+pub proof fn orders_agree(
+  our_roster: Roster,
+  their_roster: Roster,
+  ours: [TimedPass],
+  theirs: [TimedPass],
+) {
+  require same_roster(our_roster, their_roster), same_passes(ours, theirs)
+  require is_ordered(our_roster, ours), is_ordered(their_roster, theirs)
+  require ours.all_distinct(pass => pass.id), theirs.all_distinct(pass => pass.id)
+  decreases ours.size
+
+  claim same_order(ours, theirs)
+
+  if ours.size == 0 or theirs.size == 0 { return }
+  (our_last, their_last) = (ours[ours.size - 1], theirs[theirs.size - 1])
+  prove every b in theirs {
+    if same_pass(our_last, b) {
+      earliest_start(our_roster, our_last) == earliest_start(their_roster, b)
+    }
+  } by {
+    starts_agree(our_roster, their_roster, our_last, b)
+  }
+
+  prove every a in ours {
+    if same_pass(a, their_last) {
+      earliest_start(our_roster, a) == earliest_start(their_roster, their_last)
+    }
+  } by {
+    starts_agree(our_roster, their_roster, a, their_last)
+  }
+
+  prove our_last.id == their_last.id
+  prove same_pass(our_last, their_last)
+  orders_agree(our_roster, their_roster, ours[..ours.size - 1], theirs[..theirs.size - 1])
+}
+
+proof fn antennas_agree(ours: Federation, theirs: Federation, made: [Decision], window: Window) {
+  require same_federation(ours, theirs)
+
+  claim lowest_antenna(ours, made, window) == lowest_antenna(theirs, made, window)
+
+  prove same_gear(gear_of(ours, window.station), gear_of(theirs, window.station))
+  prove every antenna in 1..=gear_of(ours, window.station).antennas {
+    is_free(ours, made, window, antenna) == is_free(theirs, made, window, antenna)
+  }
+}
+
+proof fn offers_agree(
+  ours: Federation,
+  theirs: Federation,
+  made: [Decision],
+  a: TimedPass,
+  b: TimedPass,
+  sweep: Sweep,
+) {
+  require same_federation(ours, theirs), same_pass(a, b)
+
+  claim offered(ours, made, a, sweep) == offered(theirs, made, b, sweep)
+
+  prove every window in a.windows {
+    lowest_antenna(ours, made, window) == lowest_antenna(theirs, made, window)
+  } by {
+    antennas_agree(ours, theirs, made, window)
+  }
+
+  prove every window in a.windows {
+    is_in_line(ours.roster, a, window) == is_in_line(theirs.roster, b, window)
+  }
+
+  prove every x in a.windows {
+    every y in a.windows {
+      stands_above(ours.key, ours.roster, a.id, x.station, y.station)
+          == stands_above(theirs.key, theirs.roster, b.id, x.station, y.station)
+        and not (stands_above(ours.key, ours.roster, a.id, x.station, y.station)
+          and stands_above(ours.key, ours.roster, a.id, y.station, x.station))
+    }
+  }
+
+  prove every window in a.windows {
+    takes(ours, made, a, sweep, window) == takes(theirs, made, b, sweep, window)
+  }
+
+  prove a.windows.first_where(window => takes(ours, made, a, sweep, window))
+    == b.windows.first_where(window => takes(theirs, made, b, sweep, window))
+}
+
+pub proof fn sweeps_agree(
+  ours: Federation,
+  theirs: Federation,
+  made: [Decision],
+  a: [TimedPass],
+  b: [TimedPass],
+  sweep: Sweep,
+) {
+  require same_federation(ours, theirs), same_order(a, b)
+  decreases a.size
+
+  claim swept(ours, made, a, sweep) == swept(theirs, made, b, sweep)
+
+  if a.size == 0 { return }
+  last = a.size - 1
+  sweeps_agree(ours, theirs, made, a[..last], b[..last], sweep)
+  offers_agree(ours, theirs, swept(ours, made, a[..last], sweep), a[last], b[last], sweep)
+}
+
+pub proof fn priorities_agree(
+  ours: Federation,
+  theirs: Federation,
+  a: [TimedPass],
+  b: [TimedPass],
+) {
+  require same_federation(ours, theirs), same_order(a, b)
+  decreases a.size
+
+  claim planned(ours, a) == planned(theirs, b)
+
+  last = a.last() else return
+  first = a.find_where(pass => pass.priority == last.priority) else return
+  prove b.find_where(pass => pass.priority == b[b.size - 1].priority) == first
+  priorities_agree(ours, theirs, a[..first], b[..first])
+  higher = planned(ours, a[..first])
+  sweeps_agree(ours, theirs, higher, a[first..], b[first..], :winners)
+  sweeps_agree(
+    ours,
+    theirs,
+    swept(ours, higher, a[first..], :winners),
+    a[first..],
+    b[first..],
+    :lines,
+  )
+}
+
+pub proof fn bookings_agree(ours: Ledger, theirs: Ledger, station: Str) {
+  require ours.decisions == theirs.decisions,
+    ours.stations.has(station),
+    theirs.stations.has(station)
+
+  claim every booking in ours.stations[station].bookings {
+    theirs.stations[station].bookings.has(booking)
+  }
+}
