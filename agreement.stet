@@ -5,7 +5,7 @@ import ./ledger { Ledger }
 import ./pass_lottery { Equipment, Plan, Roster, TimedPass, Window }
 import ./plan_input { are_valid_passes, are_valid_windows }
 import ./plan_steps {
-  Decision, Federation, Sweep, gear_of, is_free, lowest_antenna, offered, planned, swept, takes,
+  Decision, Federation, Sweep, gear_of, lowest_antenna, offered, planned, swept, takes,
 }
 
 pub spec fn same_items<T: Exact>(a: [T], b: [T]) -> Bool {
@@ -56,14 +56,6 @@ spec fn is_ordered(roster: Roster, passes: [TimedPass]) -> Bool {
   }
 }
 
-proof fn starts_agree(our_roster: Roster, their_roster: Roster, a: TimedPass, b: TimedPass) {
-  require same_roster(our_roster, their_roster)
-
-  claim if same_pass(a, b) {
-    earliest_start(our_roster, a) == earliest_start(their_roster, b)
-  }
-}
-
 pub proof fn orders_agree(
   our_roster: Roster,
   their_roster: Roster,
@@ -83,20 +75,8 @@ pub proof fn orders_agree(
     if same_pass(our_last, b) {
       earliest_start(our_roster, our_last) == earliest_start(their_roster, b)
     }
-  } by {
-    starts_agree(our_roster, their_roster, our_last, b)
   }
 
-  prove every a in ours {
-    if same_pass(a, their_last) {
-      earliest_start(our_roster, a) == earliest_start(their_roster, their_last)
-    }
-  } by {
-    starts_agree(our_roster, their_roster, a, their_last)
-  }
-
-  prove our_last.id == their_last.id
-  prove same_pass(our_last, their_last)
   orders_agree(our_roster, their_roster, ours[..ours.size - 1], theirs[..theirs.size - 1])
 }
 
@@ -104,11 +84,6 @@ proof fn antennas_agree(ours: Federation, theirs: Federation, made: [Decision], 
   require same_federation(ours, theirs)
 
   claim lowest_antenna(ours, made, window) == lowest_antenna(theirs, made, window)
-
-  prove same_gear(gear_of(ours, window.station), gear_of(theirs, window.station))
-  prove every antenna in 1..=gear_of(ours, window.station).antennas {
-    is_free(ours, made, window, antenna) == is_free(theirs, made, window, antenna)
-  }
 }
 
 proof fn offers_agree(
@@ -182,7 +157,6 @@ pub proof fn priorities_agree(
 
   last = a.last() else return
   first = a.find_where(pass => pass.priority == last.priority) else return
-  prove b.find_where(pass => pass.priority == b[b.size - 1].priority) == first
   priorities_agree(ours, theirs, a[..first], b[..first])
   higher = planned(ours, a[..first])
   sweeps_agree(ours, theirs, higher, a[first..], b[first..], :winners)

@@ -47,7 +47,6 @@ pub fn check_passes(passes: [TimedPass]) fails PlanError {
 
   var ids = Set<Str>()
   for at, pass in passes {
-    invariant are_valid_passes(passes[..at])
     invariant every id: Str {
       ids.has(id) == any done in passes[..at] { done.id == id }
     }
@@ -62,7 +61,6 @@ fn check_windows(pass: TimedPass) fails PlanError {
 
   var stations = Set<Str>()
   for at, window in pass.windows {
-    invariant are_valid_windows(pass.windows[..at])
     invariant every name: Str {
       stations.has(name) == any done in pass.windows[..at] { done.station == name }
     }

@@ -207,6 +207,17 @@ pub proof fn no_pass_is_dropped_needlessly(
       }
     }
   }
+
+  // The ledger knows this of its own bookings, and a schedule only reorders them.
+  if Plan(key, roster, passes, equipment) returns plan {
+    prove plan.ledger.is_settled(pass)
+    prove every name, listed in plan.ledger.stations {
+      listed.gear == (equipment.get(name) else Equipment {})
+        and if plan.schedule(name) returns schedule {
+          every booking in listed.bookings { schedule.has(booking) }
+        }
+    }
+  }
 }
 
 // Only a retired station's passes move, and every other station keeps all that it was to track.
