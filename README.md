@@ -1,5 +1,5 @@
 # pass_lottery
-Lets ground stations agree, without talking, on which of them takes each contested pass. Every station keeps the same secret key and the same roster, works out the winner for itself by keyed rendezvous hashing, and tracks only the passes that it wins. Stations share passes in proportion to their weights, and retiring one moves only the passes that it held.
+Lets ground stations agree, without talking, on which of them takes each contested pass. Every station keeps the same secret key and the same roster, works out the winner for itself by keyed rendezvous hashing, and tracks only the passes that it wins. Stations share passes in proportion to their weights, and retiring one moves only the passes that it held. The lottery ignores time, so stations can also each work out the same [plan](#planning-around-busy-antennas), which hands a pass on when its winner is busy.
 
 Add it to a Stet program with `stet add PATH/TO/THIS/FOLDER federation/pass_lottery`.
 
@@ -47,6 +47,51 @@ With `FEDERATION_KEY=6b1f0c9ad2e4478391a5be07c3d8f265`, that prints `tracking 57
 - **Make one roster edit at a time, and mind who gets it first.** When a station is added or gains weight, edit its own roster first. When it's retired or loses weight, edit its own roster last. Some passes are then tracked twice until every station has the edit. In the other order, nobody tracks those passes.
 - **When two logs disagree,** compare the two stations' `standings` for the pass. Other scores mean another key or pass id. Another weight means another roster. A missing station is missing from the roster or from `visible_to`. If the standings match, check the name that each station gave to `wins`.
 
+## Planning around busy antennas
+A `Plan` takes a list of passes with their times, and gives each to an antenna that has room. This goes on from the example above, and imports `Downtime`, `Equipment`, `Plan`, `TimedPass` and `Window` too.
+
+```stet
+passes = [
+  TimedPass { id: "p1", windows: [Window { station: "svalbard", start: 0, end: 600 }] },
+  TimedPass { id: "p5", windows: [
+    Window { station: "svalbard", start: 300, end: 900 },
+    Window { station: "kiruna", start: 360, end: 960 },
+  ] },
+]
+
+var equipment = Map<Text, Equipment>()
+downtime = Downtime { antenna: 1, start: 0, end: 400 }
+equipment["kiruna"] = Equipment { antennas: 2, turnaround: 60, downtimes: [downtime] }
+
+plan = Plan.new(key, roster, passes, equipment)
+for booking in plan.schedule("kiruna") {
+  Console.print("{booking.pass_id} on antenna {booking.antenna} at {booking.start}")
+}
+```
+
+That prints `p5 on antenna 2 at 360`. Svalbard wins both passes, but it's still tracking p1 when p5 rises.
+
+| Call | What it does |
+|-|-|
+| `Plan.new(key, roster, passes, equipment)` | Makes a plan. A pass's `priority` is 0 by default. A station that `equipment` leaves out has one antenna, no turnaround and no downtime. |
+| `plan.outcome(id)` | Returns `:tracked(station, antenna)`, `:unseen` or `:busy`. It fails for an unknown id. |
+| `plan.schedule(station)` | Returns the id, antenna and window of each of its passes, by start and then antenna. It fails if the station isn't on the plan's roster. |
+| `plan.retire(station)` | Takes it off the plan's roster, and offers its passes to the others. It fails, and changes nothing, if the station isn't there. |
+
+Times and turnarounds are whole seconds, of any u64 size. `Plan.new` refuses these, with a `PlanError` that names the pass or station:
+- a repeated id, or two windows for one station in a pass
+- a window or downtime that doesn't end after it starts
+- fewer than 1 or more than 64 antennas, or downtime for an antenna that doesn't exist
+- equipment for a station that isn't on the roster
+
+To stay in agreement:
+- **Stations need the same key, roster, passes, equipment and retirements, retired in the same order.** Each needs every pass and everyone's equipment, even for passes that it can't see, since one difference can move many passes. How the inputs are listed makes no difference.
+- **Retiring a station isn't the same as planning without it.** `retire` moves only that station's passes. A plan made afresh from the smaller roster may differ more. So a station that restarts should plan from the original roster, and then repeat the retirements.
+- **A plan has its own copy of the roster.** Editing a `Roster` doesn't change a plan, and `retire` doesn't change the `Roster`.
+- **Act on `schedule`, and not on `wins`.** A plan may give a pass to a station that didn't win it.
+
+Planning 100,000 passes, each seen by 10 of 100 stations, takes about 0.5 s, as test/large_plan.stet measures it. It takes up to about 2.5 s if every station has 64 antennas and they're all busy, and about 10 s if a million downtimes block them.
+
 ## What's proved
 For every key, roster and pass:
 - Two stations pick the same winner if they have the same key, the same pass, and the same weights for the stations that can see it, in whatever order they list them.
@@ -59,22 +104,34 @@ For every key, roster and pass:
 - `standings` has each listed station that can see the pass exactly once, with its weight, score and delay, and no other. It begins with the winner, and each later station wins once those above it are retired.
 - `from_hex` accepts any 32 hex digits and nothing else, and gives the key with those bytes.
 - A roster edit changes only the station that it names, and a refused one changes nothing.
-- No call panics or runs forever.
+
+For every plan:
+- A new plan and each retirement make just the decisions that the steps below do.
+- Two stations with the same inputs, however they're listed, get the same outcomes and schedules. They still do after the same retirements in the same order.
+- On any second an antenna has at most one pass, counting turnarounds, and none while it's down.
+- A tracked pass is in the schedule of just the station that its outcome names, once, with that station's window. That's no standby, if a station with positive weight can see the pass.
+- A new plan leaves a pass untracked only if nobody in its line has room.
+- After a retirement the station has no passes, and every pass that it wasn't to track keeps its outcome. A refused retirement changes nothing.
+- `Plan.new` refuses just the inputs that are listed above, and the other calls fail just for an unknown id or station.
+
+No call panics or runs forever.
 
 `must be proved` covers every module, so a release is refused if one of these is left to tests. test/must_be_proved.sh checks that.
 
 Where the proofs stop:
-- They know the steps below as published.stet writes them out. It shares the table `T` with the code, so `T`'s values aren't proved. A test compares each of the 1,025 with its logarithm.
+- They know a plan's steps as plan_steps.stet writes them out, with the terms for lines and order at the end of asking.stet.
+- They know the lottery's steps as published.stet writes them out. It shares the table `T` with the code, so `T`'s values aren't proved. A test compares each of the 1,025 with its logarithm.
 - They rely on Stet's standard library, whose SipHash, hex decoding, sorting and 128-bit products are proved separately, and on there being enough memory.
-- Nothing can check that two stations were given the same key, roster and pass.
+- Nothing can check that two stations were given the same inputs.
 
 These are only tested:
 - Shares are in proportion to weights, and standbys and stations with similar names share evenly. The tests count wins over 4,000 to 30,000 passes, and allow four standard deviations.
 - A delay is within 2 × 10^−7 of the logarithm of `score | 1`, and a higher score never has a longer one.
-- The steps themselves haven't changed. The tests pin scores, delays, winners and standings that came from a separate implementation, and compare the package with a plain model.
+- The steps themselves haven't changed. The tests pin scores, delays, winners, standings and plans that came from a separate implementation, and compare the package with plain models.
 - No pass is dropped while one edit is reaching the stations in the order above.
-- A caller can't read a `SharedKey`'s bytes, print it, log it or turn it into JSON.
-- The wording of errors.
+- A caller can't read a `SharedKey`'s bytes, print it, log it or turn it into JSON, and nor does a plan give it away.
+- The defaults for a priority and for equipment, and how long planning takes.
+- Which error a refusal gives, the name in it, and its wording.
 
 That nobody can predict winners without the key is neither proved nor tested. It rests on SipHash.
 
@@ -86,3 +143,13 @@ This must never change, since stations don't upgrade together. `sip` is SipHash-
 4. The lowest `delay / weight` wins: station A beats B if `A's delay × B's weight < B's delay × A's weight`, in 128 bits. A tie goes to the higher score, and then to the name whose bytes sort first.
 
 The logarithm is what makes shares proportional. If scores were simply multiplied by weights, weights of 2 and 1 would split passes 75 to 25.
+
+## How a plan is made
+This must never change either.
+1. **Lines.** Windows of stations that aren't on the roster are passed over. A pass's *line* is its standings among the stations that have a window for it. If any of them has a positive weight, even a busy one, those of zero weight are left out. The first in line is the lottery's winner.
+2. **Room.** A pass occupies an antenna from its window's start until its end plus the station's turnaround, a sum that's exact even beyond 64 bits. The next may begin on that very second. A downtime is over on the second that it ends. A station takes a pass on its lowest-numbered antenna that's neither occupied nor down during any of that time, including the turnaround. If there's none, it has no room.
+3. **Order.** Passes are ordered by priority, highest first. Then they go by earliest start at any station on the roster, even one of zero weight, and then by the bytes of their ids.
+4. **Sweeps.** Each priority is finished before the next, in two sweeps:
+   1. Each pass, in order, goes to its lottery winner, if that has room.
+   2. Each pass left over, in order, goes to the first station in its line that has room. If none has, the pass is *busy*, or *unseen* if its line is empty.
+5. **Retiring.** The station comes off the plan's roster. The passes that it was to track are offered again in their original order, as in sweep 2, with lines from the smaller roster, which a standby may now be in. Every other pass stays exactly as it was. So no pass is displaced, even by one of a higher priority, and a busy pass stays busy, whatever its line is now.

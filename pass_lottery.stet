@@ -1,4 +1,5 @@
-// Lets ground stations agree, without talking, on which of them takes each contested pass.
+// Lets ground stations agree, without talking, on which of them takes each contested pass. A
+// Roster picks a pass's winner, and a Plan shares out many passes around busy antennas.
 
 pub module
 
