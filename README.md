@@ -84,6 +84,8 @@ Times and turnarounds are whole seconds, of any u64 size. `Plan.new` refuses the
 - fewer than 1 or more than 64 antennas, or downtime for an antenna that doesn't exist
 - equipment for a station that isn't on the roster
 
+A bad window is refused even when its station isn't on the roster, and so is a second window for such a station.
+
 To stay in agreement:
 - **Stations need the same key, roster, passes, equipment and retirements, retired in the same order.** Each needs every pass and everyone's equipment, even for passes that it can't see, since one difference can move many passes. How the inputs are listed makes no difference.
 - **Retiring a station isn't the same as planning without it.** `retire` moves only that station's passes. A plan made afresh from the smaller roster may differ more. So a station that restarts should plan from the original roster, and then repeat the retirements.
