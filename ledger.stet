@@ -112,14 +112,14 @@ pub fn Ledger.plan_priority(edit self, passes: [TimedPass]) {
   claim @decisions
     == swept(@federation(), swept(@federation(), old @decisions, passes, :winners), passes, :lines)
 
-  @offer_to_winners(passes)
+  @offer_to_first_choices(passes)
   spec halfway = self
   @offer_down_lines(passes)
   proof @keeps_settled(halfway, passes)
 }
 
-// Sweep 1.
-fn Ledger.offer_to_winners(edit self, passes: [TimedPass]) {
+// Sweep 1, which asks each pass's preferred station and then its lottery winner.
+fn Ledger.offer_to_first_choices(edit self, passes: [TimedPass]) {
   proved require are_valid_passes(passes)
   proved require every pass in passes { not @outcomes.has(pass.id) }
   claim @extends(old self) and @adds_only(old self, passes)
@@ -131,17 +131,22 @@ fn Ledger.offer_to_winners(edit self, passes: [TimedPass]) {
     invariant @extends(old self) and @adds_only(old self, passes[..at])
     invariant every done in passes[..at] { not @outcomes.has(done.id) or @is_settled(done) }
 
-    @offer_to_winner(pass)
+    @offer_to_first_choice(pass)
   }
 }
 
-fn Ledger.offer_to_winner(edit self, pass: TimedPass) {
+fn Ledger.offer_to_first_choice(edit self, pass: TimedPass) {
   proved require are_valid_windows(pass.windows) and not @outcomes.has(pass.id)
   claim @extends(old self) and @adds_only(old self, [pass])
   claim not @outcomes.has(pass.id) or @is_settled(pass)
   claim @decisions == offered(@federation(), old @decisions, pass, :winners)
 
+  // The preferred station has to be in line, or a standby could take a pass from the others.
   line = line_of(@key, @roster, pass)
+  if line.first_where(window => window.station == pass.preferred) is some(preferred) {
+    if @offer(pass.id, preferred) { return }
+  }
+
   proof offer_follows_line(@federation(), @decisions, pass, :winners, line, 0)
   winner = line.first() else return
   if @offer(pass.id, winner) { return }

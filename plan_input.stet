@@ -4,8 +4,9 @@ import ./pass_lottery { Roster }
 // When one station can see a pass.
 pub data Window { station: Text, start: u64, end: u64 }
 
-// Passes of a higher priority are planned first.
-pub data TimedPass { id: Text, priority: Int = 0, windows: List<Window> }
+// Passes of a higher priority are planned first. `preferred` names a station to ask before the
+// lottery's winner. It's only a wish, so one that can't be met is passed over.
+pub data TimedPass { id: Text, priority: Int = 0, windows: List<Window>, preferred: Text? = none }
 
 // A downtime is over on the second that it ends.
 pub data Downtime { antenna: Int, start: u64, end: u64 }

@@ -14,6 +14,7 @@ test "the standings that these examples rely on" {
   (id, expected) = each(
     ("p1", "svalbard kiruna tromso rooftop"),
     ("p5", "svalbard kiruna tromso rooftop"),
+    ("p2", "svalbard tromso kiruna rooftop"),
     ("p4", "kiruna svalbard tromso rooftop"),
   )
 

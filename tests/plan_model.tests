@@ -42,7 +42,7 @@ fn Model.new(inputs: Inputs) -> Model {
   priorities.dedup()
   for priority in priorities {
     passes = ordered.filter(pass => pass.priority == priority)
-    left_over = passes.filter(pass => not model.offer(pass, model.line(pass).first_items(1)))
+    left_over = passes.filter(pass => not model.sweep_one(pass))
     for pass in left_over { model.sweep_two(pass) }
   }
 
@@ -80,6 +80,15 @@ fn Model.offer(edit self, pass: TimedPass, stations: [Text]) -> Bool {
   }
 
   false
+}
+
+fn Model.sweep_one(edit self, pass: TimedPass) -> Bool {
+  line = @line(pass)
+  if pass.preferred is some(station) and line.has(station) and @offer(pass, [station]) {
+    return true
+  }
+
+  @offer(pass, line.first_items(1))
 }
 
 fn Model.sweep_two(edit self, pass: TimedPass) {
@@ -140,6 +149,7 @@ fn random_inputs(edit rng: random.Rng) -> Inputs {
     inputs.equipment.push((name, gear))
   }
 
+  preferring = rng.below(3)  // No pass prefers a station, or half of them do, or all do.
   for number in 0..rng.below(60) {
     priority = [Int.min_value(), -1, 0, 0, 0, Int.max_value()][rng.below(6)]
     var pass = TimedPass { id: "p{number}", priority, windows: [] }
@@ -148,6 +158,7 @@ fn random_inputs(edit rng: random.Rng) -> Inputs {
       if rng.below(5) < 2 { pass.windows.push(Window { station, start, end }) }
     }
 
+    if rng.below(2) < preferring { pass.preferred = names[rng.below(names.size)] }
     inputs.passes.push(pass)
   }
 
