@@ -8,14 +8,15 @@ const time_limit = 20s
 
 // `day` spreads the passes over 24 hours. In `crowd` they're all at once, so each one tries every
 // antenna in its line. In `backwards` one station takes them all, latest first, between downtimes.
-type Shape = day | crowd | backwards
+// The last two are `day` and `crowd` again, with a preferred station for every pass.
+type Shape = day | crowd | backwards | day_preferring | crowd_preferring
 
 fn name(number: Int) -> Text { "station-{number}" }
 
 fn timed_pass(shape: Shape, number: Int) -> TimedPass {
   (start, priority) = match shape {
-    :day => (number * 7919 % 86_400, number % 3)
-    :crowd => (0, 0)
+    :day | :day_preferring => (number * 7919 % 86_400, number % 3)
+    :crowd | :crowd_preferring => (0, 0)
     :backwards => (number * 1000, number)
   }
 
@@ -24,7 +25,9 @@ fn timed_pass(shape: Shape, number: Int) -> TimedPass {
     Window { station: name(station), start: u64(start + i), end: u64(start + i + 600) }
   })
 
-  TimedPass { id: "25544/{number}", priority, windows }
+  var pass = TimedPass { id: "25544/{number}", priority, windows }
+  if shape is :day_preferring | :crowd_preferring { pass.preferred = windows[9].station }
+  pass
 }
 
 fn equipment_of(shape: Shape, station: Int) -> Equipment {
@@ -82,7 +85,7 @@ fn main() {
     Console.print(
       "{shape.name}: planned in {elapsed}, {before} tracked, {after} after a retirement"
     )
-    expected = if shape == :crowd {
+    expected = if shape is :crowd | :crowd_preferring {
       (stations * 64, (stations - 1) * 64)
     } else {
       (pass_count, pass_count)
