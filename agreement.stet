@@ -5,7 +5,8 @@ import ./ledger { Ledger }
 import ./pass_lottery { Equipment, Plan, Roster, TimedPass, Window }
 import ./plan_input { are_valid_passes, are_valid_windows }
 import ./plan_steps {
-  Decision, Federation, Sweep, gear_of, lowest_antenna, offered, planned, swept, takes,
+  Decision, Federation, Sweep, gear_of, lowest_antenna, offered, offered_to_preferred, planned,
+  swept, takes,
 }
 
 pub spec fn same_items<T: Exact>(a: [T], b: [T]) -> Bool {
@@ -27,7 +28,10 @@ pub spec fn same_federation(a: Federation, b: Federation) -> Bool {
 }
 
 spec fn same_pass(a: TimedPass, b: TimedPass) -> Bool {
-  a.id == b.id and a.priority == b.priority and same_items(a.windows, b.windows)
+  a.id == b.id
+    and a.priority == b.priority
+    and a.preferred == b.preferred
+    and same_items(a.windows, b.windows)
 }
 
 pub spec fn same_passes(ours: [TimedPass], theirs: [TimedPass]) -> Bool {
@@ -125,6 +129,24 @@ proof fn offers_agree(
     == b.windows.first_where(window => takes(theirs, made, b, sweep, window))
 }
 
+proof fn preferences_agree(
+  ours: Federation,
+  theirs: Federation,
+  made: [Decision],
+  a: TimedPass,
+  b: TimedPass,
+) {
+  require same_federation(ours, theirs), same_pass(a, b), are_valid_windows(a.windows)
+
+  claim offered_to_preferred(ours, made, a) == offered_to_preferred(theirs, made, b)
+
+  prove a.windows.first_where(window => window.station == a.preferred)
+    == b.windows.first_where(window => window.station == b.preferred)
+
+  window = a.windows.first_where(window => window.station == a.preferred) else return
+  antennas_agree(ours, theirs, made, window)
+}
+
 pub proof fn sweeps_agree(
   ours: Federation,
   theirs: Federation,
@@ -134,6 +156,7 @@ pub proof fn sweeps_agree(
   sweep: Sweep,
 ) {
   require same_federation(ours, theirs), same_order(a, b)
+  require every pass in a { are_valid_windows(pass.windows) }
   decreases a.size
 
   claim swept(ours, made, a, sweep) == swept(theirs, made, b, sweep)
@@ -141,7 +164,10 @@ pub proof fn sweeps_agree(
   if a.size == 0 { return }
   last = a.size - 1
   sweeps_agree(ours, theirs, made, a[..last], b[..last], sweep)
-  offers_agree(ours, theirs, swept(ours, made, a[..last], sweep), a[last], b[last], sweep)
+  earlier = swept(ours, made, a[..last], sweep)
+  preferences_agree(ours, theirs, earlier, a[last], b[last])
+  offers_agree(ours, theirs, earlier, a[last], b[last], sweep)
+  offers_agree(ours, theirs, offered_to_preferred(ours, earlier, a[last]), a[last], b[last], sweep)
 }
 
 pub proof fn priorities_agree(
@@ -151,6 +177,7 @@ pub proof fn priorities_agree(
   b: [TimedPass],
 ) {
   require same_federation(ours, theirs), same_order(a, b)
+  require every pass in a { are_valid_windows(pass.windows) }
   decreases a.size
 
   claim planned(ours, a) == planned(theirs, b)

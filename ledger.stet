@@ -5,8 +5,8 @@ import ./plan_input {
   Equipment, PlanError, TimedPass, Window, are_valid_passes, are_valid_windows, is_valid_equipment,
 }
 import ./plan_steps {
-  Decision, Federation, is_free, lowest_antenna, offer_follows_line, offered, swept,
-  without_station,
+  Decision, Federation, is_free, lowest_antenna, offer_follows_line, offered, offered_to_preferred,
+  swept, without_station,
 }
 import ./station { Booking, Station, has_room, is_full }
 
@@ -131,7 +131,9 @@ fn Ledger.offer_to_first_choices(edit self, passes: [TimedPass]) {
     invariant @extends(old self) and @adds_only(old self, passes[..at])
     invariant every done in passes[..at] { not @outcomes.has(done.id) or @is_settled(done) }
 
+    spec earlier = self
     @offer_to_first_choice(pass)
+    proof @keeps_settled(earlier, passes[..at])
   }
 }
 
@@ -139,7 +141,12 @@ fn Ledger.offer_to_first_choice(edit self, pass: TimedPass) {
   proved require are_valid_windows(pass.windows) and not @outcomes.has(pass.id)
   claim @extends(old self) and @adds_only(old self, [pass])
   claim not @outcomes.has(pass.id) or @is_settled(pass)
-  claim @decisions == offered(@federation(), old @decisions, pass, :winners)
+  claim @decisions == offered(
+    @federation(),
+    offered_to_preferred(@federation(), old @decisions, pass),
+    pass,
+    :winners,
+  )
 
   // The preferred station has to be in line, or a standby could take a pass from the others.
   line = line_of(@key, @roster, pass)
@@ -147,6 +154,7 @@ fn Ledger.offer_to_first_choice(edit self, pass: TimedPass) {
     if @offer(pass.id, preferred) { return }
   }
 
+  prove offered_to_preferred(@federation(), old @decisions, pass) == @decisions
   proof offer_follows_line(@federation(), @decisions, pass, :winners, line, 0)
   winner = line.first() else return
   if @offer(pass.id, winner) { return }

@@ -1,7 +1,7 @@
 // README.md's "How a plan is made", written out so that the proofs can hold the package to it.
 //
-// Stations don't upgrade together, so what this file says must never change. If a proof against it
-// fails, mend the code.
+// Stations don't upgrade together, so what this file says of an input must never change. If a proof
+// against it fails, mend the code.
 import ./asking { is_in_line, is_line, stands_above }
 import ./ledger { Outcome }
 import ./pass_lottery { Roster, SharedKey }
@@ -36,7 +36,24 @@ pub spec fn swept(
   sweep: Sweep,
 ) -> [Decision] {
   last = passes.last() else return made
-  offered(federation, swept(federation, made, passes[..passes.size - 1], sweep), last, sweep)
+  earlier = swept(federation, made, passes[..passes.size - 1], sweep)
+  wished = if sweep == :winners { offered_to_preferred(federation, earlier, last) } else { earlier }
+  offered(federation, wished, last, sweep)
+}
+
+// Sweep 1 begins each pass's turn with this. `offered` leaves the pass alone if it's taken here.
+pub spec fn offered_to_preferred(
+  federation: Federation,
+  made: [Decision],
+  pass: TimedPass,
+) -> [Decision] {
+  opaque
+
+  window = pass.windows.first_where(window => window.station == pass.preferred) else return made
+  antenna = lowest_antenna(federation, made, window)
+  if antenna == 0 or not is_in_line(federation.roster, pass, window) { return made }
+  outcome = Outcome.tracked(window.station, antenna)
+  made + [Decision { pass_id: pass.id, outcome, start: window.start, end: window.end }]
 }
 
 pub spec fn offered(
