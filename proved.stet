@@ -8,6 +8,7 @@ import ./agreement { are_in_step, same_federation, same_passes }
 import ./asking { is_in_line }
 import ./pass_lottery { Booking, Equipment, Pass, Plan, Roster, SharedKey, TimedPass }
 import ./plan_steps { Federation, without_station }
+import ./preference { planned_as_before, swept_as_before }
 import ./published
 import ./shared_key { PassKey }
 import ./station { is_full }
@@ -289,4 +290,29 @@ pub proof fn answers_agree(ours: Plan, theirs: Plan, pass_id: Str, station: Str)
     prove every booking in other { schedule.has(booking) }
     same_members_sorted(schedule, other, (a, b) => (a.start, a.antenna) < (b.start, b.antenna))
   }
+}
+
+// When no pass names a preferred station, a plan is the one that older versions make.
+pub proof fn plans_are_as_before(federation: Federation, passes: [TimedPass]) {
+  require every pass in passes { pass.preferred is none }
+
+  claim if Plan(federation.key, federation.roster, passes, federation.equipment) returns plan {
+    plan.ledger.decisions == planned_as_before(federation, plan.passes)
+  }
+
+  if Plan(federation.key, federation.roster, passes, federation.equipment) returns plan {
+    preference.priorities_are_as_before(federation, plan.passes)
+  }
+}
+
+// A retirement follows the steps of older versions, whatever the passes prefer.
+pub fn retirements_are_as_before(edit plan: Plan, station: Str) {
+  spec kept = without_station((old plan).ledger.decisions, station)
+
+  claim if succeeds {
+    plan.ledger.decisions == swept_as_before(plan.ledger.federation(), kept, plan.passes, :lines)
+  }
+
+  plan.retire(station)
+  proof preference.sweeps_are_as_before(plan.ledger.federation(), kept, plan.passes, :lines)
 }
