@@ -27,11 +27,26 @@ pub spec fn same_federation(a: Federation, b: Federation) -> Bool {
     and every name: Text { same_gear(gear_of(a, name), gear_of(b, name)) }
 }
 
+// Whether two passes are the same, apart from any preferences.
+pub spec fn are_alike(a: TimedPass, b: TimedPass) -> Bool {
+  a.id == b.id and a.priority == b.priority and same_items(a.windows, b.windows)
+}
+
 spec fn same_pass(a: TimedPass, b: TimedPass) -> Bool {
-  a.id == b.id
-    and a.priority == b.priority
-    and a.preferred == b.preferred
-    and same_items(a.windows, b.windows)
+  are_alike(a, b) and a.preferred == b.preferred
+}
+
+pub spec fn alike_passes(ours: [TimedPass], theirs: [TimedPass]) -> Bool {
+  (every a in ours {
+    any b in theirs { are_alike(a, b) }
+  })
+    and every b in theirs {
+      any a in ours { are_alike(a, b) }
+    }
+}
+
+pub spec fn alike_order(ours: [TimedPass], theirs: [TimedPass]) -> Bool {
+  ours.size == theirs.size and every at in 0..ours.size { are_alike(ours[at], theirs[at]) }
 }
 
 pub spec fn same_passes(ours: [TimedPass], theirs: [TimedPass]) -> Bool {
@@ -60,23 +75,24 @@ spec fn is_ordered(roster: Roster, passes: [TimedPass]) -> Bool {
   }
 }
 
+// Preferences play no part in the order.
 pub proof fn orders_agree(
   our_roster: Roster,
   their_roster: Roster,
   ours: [TimedPass],
   theirs: [TimedPass],
 ) {
-  require same_roster(our_roster, their_roster), same_passes(ours, theirs)
+  require same_roster(our_roster, their_roster), alike_passes(ours, theirs)
   require is_ordered(our_roster, ours), is_ordered(their_roster, theirs)
   require ours.all_distinct(pass => pass.id), theirs.all_distinct(pass => pass.id)
   decreases ours.size
 
-  claim same_order(ours, theirs)
+  claim alike_order(ours, theirs)
 
   if ours.size == 0 or theirs.size == 0 { return }
   (our_last, their_last) = (ours[ours.size - 1], theirs[theirs.size - 1])
   prove every b in theirs {
-    if same_pass(our_last, b) {
+    if are_alike(our_last, b) {
       earliest_start(our_roster, our_last) == earliest_start(their_roster, b)
     }
   }
@@ -90,6 +106,7 @@ proof fn antennas_agree(ours: Federation, theirs: Federation, made: [Decision], 
   claim lowest_antenna(ours, made, window) == lowest_antenna(theirs, made, window)
 }
 
+// Nor do they in `offered`, which is all of sweep 2.
 proof fn offers_agree(
   ours: Federation,
   theirs: Federation,
@@ -98,7 +115,7 @@ proof fn offers_agree(
   b: TimedPass,
   sweep: Sweep,
 ) {
-  require same_federation(ours, theirs), same_pass(a, b)
+  require same_federation(ours, theirs), are_alike(a, b)
 
   claim offered(ours, made, a, sweep) == offered(theirs, made, b, sweep)
 

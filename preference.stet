@@ -1,6 +1,7 @@
 // Shows what a preference can't change. This file is only here for its proofs, which proved.stet
 // uses.
-import ./plan_input { TimedPass }
+import ./agreement { alike_order }
+import ./plan_input { TimedPass, are_valid_windows }
 import ./plan_steps { Decision, Federation, Sweep, offered, planned, swept }
 
 // This and `swept_as_before` are the steps of the versions that had no preferences. Stations may
@@ -54,4 +55,75 @@ pub proof fn priorities_are_as_before(federation: Federation, passes: [TimedPass
   sweeps_are_as_before(federation, higher, passes[first..], :winners)
   halfway = swept(federation, higher, passes[first..], :winners)
   sweeps_are_as_before(federation, halfway, passes[first..], :lines)
+}
+
+// A sweep only adds decisions, and sweep 2 leaves no pass without one.
+proof fn sweeps_only_add(
+  federation: Federation,
+  made: [Decision],
+  passes: [TimedPass],
+  sweep: Sweep,
+) {
+  decreases passes.size
+
+  spec after = swept(federation, made, passes, sweep)
+
+  claim every decision in made { after.has(decision) }
+  claim if sweep == :lines {
+    every pass in passes {
+      any decision in after { decision.pass_id == pass.id }
+    }
+  }
+
+  if passes.size == 0 { return }
+  sweeps_only_add(federation, made, passes[..passes.size - 1], sweep)
+}
+
+// The pass at `at` gets the same decision from two lists that only differ in the preferences of
+// lower priorities.
+pub proof fn higher_priorities_agree(
+  federation: Federation,
+  a: [TimedPass],
+  b: [TimedPass],
+  at: Size,
+) {
+  require alike_order(a, b), at < a.size
+  require every pass in a { are_valid_windows(pass.windows) }
+  require every j in 0..a.size {
+    every i in 0..j { a[i].priority >= a[j].priority }
+  }
+
+  require every i in 0..a.size {
+    a[i].priority < a[at].priority or a[i].preferred == b[i].preferred
+  }
+
+  decreases a.size
+
+  claim any decision in planned(federation, a) {
+    decision.pass_id == a[at].id and planned(federation, b).has(decision)
+  }
+
+  last = a.last() else return
+  first = a.find_where(pass => pass.priority == last.priority) else return
+  prove b.find_where(pass => pass.priority == last.priority) == first
+  priority_only_adds(federation, planned(federation, a[..first]), a[first..])
+  priority_only_adds(federation, planned(federation, b[..first]), b[first..])
+  if at < first {
+    higher_priorities_agree(federation, a[..first], b[..first], at)
+  } else {
+    agreement.priorities_agree(federation, federation, a, b)
+  }
+}
+
+proof fn priority_only_adds(federation: Federation, made: [Decision], passes: [TimedPass]) {
+  spec halfway = swept(federation, made, passes, :winners)
+  spec after = swept(federation, halfway, passes, :lines)
+
+  claim every decision in made { after.has(decision) }
+  claim every pass in passes {
+    any decision in after { decision.pass_id == pass.id }
+  }
+
+  sweeps_only_add(federation, made, passes, :winners)
+  sweeps_only_add(federation, halfway, passes, :lines)
 }

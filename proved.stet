@@ -4,7 +4,7 @@
 // The line in pass_lottery.stet only covers what that file imports, which leaves out this one.
 must be proved
 
-import ./agreement { are_in_step, same_federation, same_passes }
+import ./agreement { alike_order, alike_passes, are_in_step, same_federation, same_passes }
 import ./asking { is_in_line }
 import ./pass_lottery { Booking, Equipment, Pass, Plan, Roster, SharedKey, TimedPass }
 import ./plan_steps { Federation, without_station }
@@ -315,4 +315,39 @@ pub fn retirements_are_as_before(edit plan: Plan, station: Str) {
 
   plan.retire(station)
   proof preference.sweeps_are_as_before(plan.ledger.federation(), kept, plan.passes, :lines)
+}
+
+// Changing any preferences gets no plan refused and moves no pass in the order. Nor does it change
+// the outcome of a pass whose priority is higher than all of those that were changed.
+pub proof fn preferences_spare_higher_priorities(
+  federation: Federation,
+  passes: [TimedPass],
+  changed: [TimedPass],
+  pass: TimedPass,
+) {
+  require passes.has(pass), changed.size == passes.size
+  require every at, before in passes {
+    changed[at] == TimedPass { ..before, preferred: changed[at].preferred }
+  }
+
+  spec (key, roster, equipment) = (federation.key, federation.roster, federation.equipment)
+  spec is_higher = every at, before in passes {
+    changed[at] == before or before.priority < pass.priority
+  }
+
+  claim if Plan(key, roster, passes, equipment) returns plan {
+    Plan(key, roster, changed, equipment) returns other
+      and alike_order(plan.passes, other.passes)
+      and if is_higher { other.outcome(pass.id) == plan.outcome(pass.id) }
+  }
+
+  if Plan(key, roster, passes, equipment) returns plan
+      and Plan(key, roster, changed, equipment) returns other {
+    prove alike_passes(passes, changed)
+    prove alike_passes(plan.passes, other.passes)
+    agreement.orders_agree(roster, roster, plan.passes, other.passes)
+    if is_higher and plan.passes.find(pass) is some(at) {
+      preference.higher_priorities_agree(federation, plan.passes, other.passes, at)
+    }
+  }
 }
