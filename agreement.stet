@@ -90,6 +90,8 @@ pub proof fn orders_agree(
   claim alike_order(ours, theirs)
 
   if ours.size == 0 or theirs.size == 0 { return }
+
+  // Alike passes have the same earliest start, so the same one comes last in both lists.
   (our_last, their_last) = (ours[ours.size - 1], theirs[theirs.size - 1])
   prove every b in theirs {
     if are_alike(our_last, b) {
@@ -184,6 +186,8 @@ pub proof fn sweeps_agree(
   earlier = swept(ours, made, a[..last], sweep)
   preferences_agree(ours, theirs, earlier, a[last], b[last])
   offers_agree(ours, theirs, earlier, a[last], b[last], sweep)
+
+  // In sweep 1, the winner's offer follows the preferred station's.
   offers_agree(ours, theirs, offered_to_preferred(ours, earlier, a[last]), a[last], b[last], sweep)
 }
 

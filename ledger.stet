@@ -127,6 +127,7 @@ fn Ledger.offer_to_first_choices(edit self, passes: [TimedPass]) {
   claim @decisions == swept(@federation(), old @decisions, passes, :winners)
 
   for at, pass in passes {
+    // So far, it has done just what the published sweep does.
     invariant @decisions == swept(@federation(), old @decisions, passes[..at], :winners)
     invariant @extends(old self) and @adds_only(old self, passes[..at])
     invariant every done in passes[..at] { not @outcomes.has(done.id) or @is_settled(done) }

@@ -120,6 +120,8 @@ pub fn Plan.retire(edit self, station: Str) fails PlanError {
   }
 
   @ledger.withdraw(station)
+
+  // The other stations' passes stay settled, but a busy one's line may have changed.
   prove every pass in @passes {
     if before.is_settled(pass) and not before.is_at(pass.id, station) {
       @ledger.is_settled(pass) or @ledger.outcomes.get(pass.id) == :busy

@@ -53,8 +53,6 @@ pub proof fn priorities_are_as_before(federation: Federation, passes: [TimedPass
   priorities_are_as_before(federation, passes[..first])
   higher = planned(federation, passes[..first])
   sweeps_are_as_before(federation, higher, passes[first..], :winners)
-  halfway = swept(federation, higher, passes[first..], :winners)
-  sweeps_are_as_before(federation, halfway, passes[first..], :lines)
 }
 
 // A sweep only adds decisions, and sweep 2 leaves no pass without one.
