@@ -71,9 +71,11 @@ for booking in plan.schedule("kiruna") {
 
 That prints `p5 on antenna 2 at 360`. Svalbard wins both passes, but it's still tracking p1 when p5 rises.
 
+A pass may name one *preferred* station, as in `TimedPass { id: "p1", windows, preferred: "tromso" }`, which is asked before the lottery's winner. That's only a wish, and is never an error. It's passed over if the station has no room, has no window for the pass or isn't on the roster, so a misspelled name goes unnoticed. A standby is passed over too, unless only standbys can see the pass. Upgrade every station before any pass names one.
+
 | Call | What it does |
 |-|-|
-| `Plan.new(key, roster, passes, equipment)` | Makes a plan. A pass's `priority` is 0 by default. A station that `equipment` leaves out has one antenna, no turnaround and no downtime. |
+| `Plan.new(key, roster, passes, equipment)` | Makes a plan. A pass's `priority` is 0 by default, and its `preferred` is none. A station that `equipment` leaves out has one antenna, no turnaround and no downtime. |
 | `plan.outcome(id)` | Returns `:tracked(station, antenna)`, `:unseen` or `:busy`. It fails for an unknown id. |
 | `plan.schedule(station)` | Returns the id, antenna and window of each of its passes, by start and then antenna. It fails if the station isn't on the plan's roster. |
 | `plan.retire(station)` | Takes it off the plan's roster, and offers its passes to the others. It fails, and changes nothing, if the station isn't there. |
@@ -87,12 +89,12 @@ Times and turnarounds are whole seconds, of any u64 size. `Plan.new` refuses the
 A bad window is refused even when its station isn't on the roster, and so is a second window for such a station.
 
 To stay in agreement:
-- **Stations need the same key, roster, passes, equipment and retirements, retired in the same order.** Each needs every pass and everyone's equipment, even for passes that it can't see, since one difference can move many passes. How the inputs are listed makes no difference.
+- **Stations need the same key, roster, passes, preferences, equipment and retirements, retired in the same order.** Each needs every pass and everyone's equipment, even for passes that it can't see, since one difference can move many passes. How the inputs are listed makes no difference.
 - **Retiring a station isn't the same as planning without it.** `retire` moves only that station's passes. A plan made afresh from the smaller roster may differ more. So a station that restarts should plan from the original roster, and then repeat the retirements.
 - **A plan has its own copy of the roster.** Editing a `Roster` doesn't change a plan, and `retire` doesn't change the `Roster`.
 - **Act on `schedule`, and not on `wins`.** A plan may give a pass to a station that didn't win it.
 
-Planning 100,000 passes, each seen by 10 of 100 stations, takes about 0.5 s, as test/large_plan.stet measures it. It takes up to about 2.5 s if every station has 64 antennas and they're all busy, and about 10 s if a million downtimes block them.
+Planning 100,000 passes, each seen by 10 of 100 stations, takes about 0.5 s, with or without preferences, as test/large_plan.stet measures it. It takes up to about 2.5 s if every station has 64 antennas and they're all busy, and about 10 s if a million downtimes block them.
 
 ## What's proved
 For every key, roster and pass:
@@ -109,11 +111,13 @@ For every key, roster and pass:
 
 For every plan:
 - A new plan and each retirement make just the decisions that the steps below do.
-- Two stations with the same inputs, however they're listed, get the same outcomes and schedules. They still do after the same retirements in the same order.
+- Two stations with the same inputs, including preferences, however they're listed, get the same outcomes and schedules. They still do after the same retirements in the same order.
 - On any second an antenna has at most one pass, counting turnarounds, and none while it's down.
-- A tracked pass is in the schedule of just the station that its outcome names, once, with that station's window. That's no standby, if a station with positive weight can see the pass.
+- A tracked pass is in the schedule of just the station that its outcome names, once, with that station's window. That's no standby, if a station with positive weight can see the pass, whatever the pass prefers.
 - A new plan leaves a pass untracked only if nobody in its line has room.
 - After a retirement the station has no passes, and every pass that it wasn't to track keeps its outcome. A refused retirement changes nothing.
+- When no pass names a preferred station, a new plan follows the steps of the versions that had no preferences. A retirement always does.
+- In a new plan, preferences never change the order of the passes, and a pass's preference never changes the outcome of a pass of higher priority.
 - `Plan.new` refuses just the inputs that are listed above, and the other calls fail just for an unknown id or station.
 
 No call panics or runs forever.
@@ -121,7 +125,7 @@ No call panics or runs forever.
 `must be proved` covers every module, so a release is refused if one of these is left to tests. test/must_be_proved.sh checks that.
 
 Where the proofs stop:
-- They know a plan's steps as plan_steps.stet writes them out, with the terms for lines and order at the end of asking.stet.
+- They know a plan's steps as plan_steps.stet writes them out, with the terms for lines and order at the end of asking.stet. They know the older versions' steps as preference.stet writes them out, and those share the rules for lines, room and order with today's.
 - They know the lottery's steps as published.stet writes them out. It shares the table `T` with the code, so `T`'s values aren't proved. A test compares each of the 1,025 with its logarithm.
 - They rely on Stet's standard library, whose SipHash, hex decoding, sorting and 128-bit products are proved separately, and on there being enough memory.
 - Nothing can check that two stations were given the same inputs.
@@ -132,7 +136,7 @@ These are only tested:
 - The steps themselves haven't changed. The tests pin scores, delays, winners, standings and plans that came from a separate implementation, and compare the package with plain models.
 - No pass is dropped while one edit is reaching the stations in the order above.
 - A caller can't read a `SharedKey`'s bytes, print it, log it or turn it into JSON, and nor does a plan give it away.
-- The defaults for a priority and for equipment, and how long planning takes.
+- The defaults for a priority, a preference and equipment, and how long planning takes.
 - Which error a refusal gives, the name in it, and its wording.
 
 That nobody can predict winners without the key is neither proved nor tested. It rests on SipHash.
@@ -147,11 +151,11 @@ This must never change, since stations don't upgrade together. `sip` is SipHash-
 The logarithm is what makes shares proportional. If scores were simply multiplied by weights, weights of 2 and 1 would split passes 75 to 25.
 
 ## How a plan is made
-This must never change either.
+The plan for a given input must never change either. Stations need the same preferences, so all of them must have upgraded to a version that has preferences before any pass names one. When no pass does, plans and retirements are the same as in earlier versions.
 1. **Lines.** Windows of stations that aren't on the roster are passed over. A pass's *line* is its standings among the stations that have a window for it. If any of them has a positive weight, even a busy one, those of zero weight are left out. The first in line is the lottery's winner.
 2. **Room.** A pass occupies an antenna from its window's start until its end plus the station's turnaround, a sum that's exact even beyond 64 bits. The next may begin on that very second. A downtime is over on the second that it ends. A station takes a pass on its lowest-numbered antenna that's neither occupied nor down during any of that time, including the turnaround. If there's none, it has no room.
-3. **Order.** Passes are ordered by priority, highest first. Then they go by earliest start at any station on the roster, even one of zero weight, and then by the bytes of their ids.
+3. **Order.** Passes are ordered by priority, highest first. Then they go by earliest start at any station on the roster, even one of zero weight, and then by the bytes of their ids. A preference doesn't move a pass in this order.
 4. **Sweeps.** Each priority is finished before the next, in two sweeps:
-   1. Each pass, in order, goes to its lottery winner, if that has room.
-   2. Each pass left over, in order, goes to the first station in its line that has room. If none has, the pass is *busy*, or *unseen* if its line is empty.
-5. **Retiring.** The station comes off the plan's roster. The passes that it was to track are offered again in their original order, as in sweep 2, with lines from the smaller roster, which a standby may now be in. Every other pass stays exactly as it was. So no pass is displaced, even by one of a higher priority, and a busy pass stays busy, whatever its line is now.
+   1. Each pass, in order, goes to its preferred station, if it names one that's in its line and has room. Otherwise it goes to its lottery winner, if that has room. A preference that can't be met is passed over, and never displaces a pass that's already booked.
+   2. Each pass left over, in order, goes to the first station in its line that has room, whatever it prefers. If none has, the pass is *busy*, or *unseen* if its line is empty.
+5. **Retiring.** The station comes off the plan's roster. The passes that it was to track are offered again in their original order, as in sweep 2, with lines from the smaller roster, which a standby may now be in. Preferences play no part. Every other pass stays exactly as it was. So no pass is displaced, even by one of a higher priority, and a busy pass stays busy, whatever its line is now.
