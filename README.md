@@ -44,7 +44,7 @@ With `FEDERATION_KEY=6b1f0c9ad2e4478391a5be07c3d8f265`, that prints `tracking 57
 - **Names are compared byte for byte,** so `Kiruna` isn't `kiruna`. A name in `visible_to` that isn't on the roster is passed over, as a retired station's should be. Order and repeats make no difference.
 - **Check a station's own name when it starts,** with `roster.weight(name)`. If the name is misspelled, `wins` is always false, and nobody tracks the passes that the others leave to it.
 - **A weight of zero is a standby.** It only takes passes that no station with a positive weight can see, and standbys share those evenly. To stop a station altogether, remove it.
-- **Make one roster edit at a time, and mind who gets it first.** When a station is added or gains weight, edit its own roster first. When it's retired or loses weight, edit its own roster last. Some passes are then tracked twice until every station has the edit. In the other order, nobody tracks those passes.
+- **Make one roster edit at a time, and mind who gets it first.** When a station is added or gains weight, edit its own roster first. When it's retired or loses weight, edit its own roster last. Some passes are then tracked twice until every station has the edit. In the other order, nobody tracks those passes. This is for stations that act on `wins`. Plans made from different rosters can drop passes in either order.
 - **When two logs disagree,** compare the two stations' `standings` for the pass. Other scores mean another key or pass id. Another weight means another roster. A missing station is missing from the roster or from `visible_to`. If the standings match, check the name that each station gave to `wins`.
 
 ## Planning around busy antennas
@@ -97,44 +97,46 @@ To stay in agreement:
 Planning 100,000 passes, each seen by 10 of 100 stations, takes about 0.5 s, with or without preferences, as test/large_plan.stet measures it. It takes up to about 2.5 s if every station has 64 antennas and they're all busy, and about 10 s if a million downtimes block them.
 
 ## What's proved
-For every key, roster and pass:
+In the lottery (`winner`, `wins` and `standings`), for every key, roster and pass:
 - Two stations pick the same winner if they have the same key, the same pass, and the same weights for the stations that can see it, in whatever order they list them.
 - The winner is on the roster and can see the pass. If there's such a station, `wins` is true of exactly one.
 - A removed station wins nothing, and every pass that it didn't hold keeps its winner.
 - Adding a station, or raising its weight, only moves passes to it. Lowering its weight only moves passes from it.
 - A station with zero weight never wins a pass that a station with positive weight can see.
-- Two stations' weighted delays (below) are compared exactly, for any weights, and the winner comes before every other contender.
-- The winner is the one that the steps below pick, and each score and delay is the one that they give, however a name or a pass's id is spelled and however long it is.
+- The winner, and each station's score and delay, are those that [the published steps](#how-a-winner-is-picked) give, for any names and any pass id.
+- Weighted comparisons are exact, for any weights.
 - `standings` has each listed station that can see the pass exactly once, with its weight, score and delay, and no other. It begins with the winner, and each later station wins once those above it are retired.
 - `from_hex` accepts any 32 hex digits and nothing else, and gives the key with those bytes.
 - A roster edit changes only the station that it names, and a refused one changes nothing.
 
 For every plan:
-- A new plan and each retirement make just the decisions that the steps below do.
+- A new plan and each retirement make just the decisions that [the published steps](#how-a-plan-is-made) do.
 - Two stations with the same inputs, including preferences, however they're listed, get the same outcomes and schedules. They still do after the same retirements in the same order.
 - On any second an antenna has at most one pass, counting turnarounds, and none while it's down.
-- A tracked pass is in the schedule of just the station that its outcome names, once, with that station's window. That's no standby, if a station with positive weight can see the pass, whatever the pass prefers.
-- A new plan leaves a pass untracked only if nobody in its line has room.
-- After a retirement the station has no passes, and every pass that it wasn't to track keeps its outcome. A refused retirement changes nothing.
+- A tracked pass is in just one schedule, once: that of the station that its outcome names, with that station's window.
+- A standby never gets a pass that a listed station with positive weight can see, even if the pass prefers it.
+- A new plan leaves a pass untracked only if every listed station that can see it has no room, or is a standby that the rule above keeps out. Another arrangement might still track more passes, and after a retirement a pass may stay busy though a standby could now take it.
+- After a retirement the station has no passes, and only the passes that it held change their outcome. A refused retirement changes nothing.
 - When no pass names a preferred station, a new plan follows the steps of the versions that had no preferences. A retirement always does.
-- In a new plan, preferences never change the order of the passes, and a pass's preference never changes the outcome of a pass of higher priority.
-- `Plan.new` refuses just the inputs that are listed above, and the other calls fail just for an unknown id or station.
+- In a new plan, preferences never change the order of the passes, and a pass's preference never changes the outcome of a pass of higher priority. It can leave one of the same or a lower priority untracked.
+- `Plan.new` refuses just the inputs that are [listed above](#planning-around-busy-antennas), and the other calls fail just for an unknown id or station.
 
 No call panics or runs forever.
 
-`must be proved` covers every module, so a release is refused if one of these is left to tests. test/must_be_proved.sh checks that.
+Every module is under Stet's `must be proved`, so a release is refused if one of these proofs is replaced by a test. test/must_be_proved.sh checks that.
 
 Where the proofs stop:
-- They know a plan's steps as plan_steps.stet writes them out, with the terms for lines and order at the end of asking.stet. They know the older versions' steps as preference.stet writes them out, and those share the rules for lines, room and order with today's.
-- They know the lottery's steps as published.stet writes them out. It shares the table `T` with the code, so `T`'s values aren't proved. A test compares each of the 1,025 with its logarithm.
+- They compare the code with a copy of the published steps in Stet, and not with this page. The lottery's steps are in published.stet, and a plan's are in plan_steps.stet and at the end of asking.stet.
+- They don't see an older version's code. Its sweeps are written out in preference.stet, which shares today's rules for lines, room and order. So only tests would catch a change to those rules.
+- The values in the lottery's table of logarithms, `T`, aren't proved. A test checks each of the 1,025.
 - They rely on Stet's standard library, whose SipHash, hex decoding, sorting and 128-bit products are proved separately, and on there being enough memory.
-- Nothing can check that two stations were given the same inputs.
+- They assume that stations were given the same inputs, which the package doesn't check.
 
 These are only tested:
 - Shares are in proportion to weights, and standbys and stations with similar names share evenly. The tests count wins over 4,000 to 30,000 passes, and allow four standard deviations.
 - A delay is within 2 × 10^−7 of the logarithm of `score | 1`, and a higher score never has a longer one.
-- The steps themselves haven't changed. The tests pin scores, delays, winners, standings and plans that came from a separate implementation, and compare the package with plain models.
-- No pass is dropped while one edit is reaching the stations in the order above.
+- The steps are the same from one version to the next. The tests pin scores, delays, winners, standings and plans that came from a separate implementation, and compare the package with plain models.
+- Stations that act on `wins` drop no pass while one roster edit is reaching them in [the order above](#running-a-federation). That isn't true of stations that follow plans.
 - A caller can't read a `SharedKey`'s bytes, print it, log it or turn it into JSON, and nor does a plan give it away.
 - The defaults for a priority, a preference and equipment, and how long planning takes.
 - Which error a refusal gives, the name in it, and its wording.
