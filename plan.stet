@@ -132,3 +132,12 @@ pub fn Plan.retire(edit self, station: Str) fails PlanError {
   @ledger.offer_down_lines(@passes)
   proof @ledger.keeps_settled(withdrawn, @passes)
 }
+
+// Returns the equipment to make the next plan with.
+pub fn Plan.carry_over(
+  self,
+  _roster: Roster,
+  equipment: Map<Text, Equipment> = Map(),
+) -> Map<Text, Equipment> {
+  equipment
+}
