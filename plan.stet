@@ -133,11 +133,25 @@ pub fn Plan.retire(edit self, station: Str) fails PlanError {
   proof @ledger.keeps_settled(withdrawn, @passes)
 }
 
-// Returns the equipment to make the next plan with.
+// Returns the equipment to make the next plan with, given that plan's roster and its own equipment.
+// Each booking becomes a downtime, unless the next plan lacks its station or its antenna.
 pub fn Plan.carry_over(
   self,
-  _roster: Roster,
+  roster: Roster,
   equipment: Map<Text, Equipment> = Map(),
 ) -> Map<Text, Equipment> {
+  claim is_valid_equipment(roster, result) == is_valid_equipment(roster, equipment)
+  claim every name: Text {
+    if roster.weight(name) is not none and @ledger.stations.get(name) is some(station) {
+      station.is_carried_over(gear_in(equipment, name), gear_in(result, name))
+    } else {
+      result.get(name) == equipment.get(name)
+    }
+  }
+
   equipment
+}
+
+spec fn gear_in(equipment: Map<Text, Equipment>, station: Str) -> Equipment {
+  equipment.get(station) else Equipment {}
 }

@@ -1,5 +1,5 @@
 // One station's antennas, and the passes that are booked on them.
-import ./plan_input { Equipment, Window, is_valid_gear }
+import ./plan_input { Downtime, Equipment, Window, is_valid_gear }
 import ./timeline { Span, Timeline }
 
 // `start` and `end` are those of the pass's window, so they leave out the turnaround.
@@ -108,4 +108,22 @@ pub spec fn is_safe(gear: Equipment, bookings: [Booking]) -> Bool {
 // Whether it has the same equipment as it had earlier, and has lost no booking.
 pub spec fn Station.extends(self, earlier: Station) -> Bool {
   @gear == earlier.gear and every booking in earlier.bookings { @bookings.has(booking) }
+}
+
+// Whether `carried` is `next` with a downtime for each booking on one of its antennas, and no other
+// change.
+pub spec fn Station.is_carried_over(self, next: Equipment, carried: Equipment) -> Bool {
+  carried.antennas == next.antennas
+    and carried.turnaround == next.turnaround
+    and every down: Downtime {
+      carried.downtimes.has(down)
+        == (next.downtimes.has(down) or any booking in @bookings {
+          booking.antenna <= next.antennas and down == @downtime_for(booking)
+        })
+    }
+}
+
+pub spec fn Station.downtime_for(self, booking: Booking) -> Downtime {
+  end = u64(min(booking.end + @gear.turnaround, u64.max_value()))
+  Downtime { antenna: booking.antenna, start: booking.start, end }
 }

@@ -17,28 +17,41 @@ fn Inputs.roster(self) -> Roster {
   roster
 }
 
+fn Inputs.gear(self, station: Str) -> Equipment {
+  @equipment.first_where(entry => entry.0 == station)?.1 else Equipment {}
+}
+
 fn Inputs.plan(self) -> Plan {
   Plan(SharedKey(@key), @roster(), @passes, Map.of_pairs(@equipment))
 }
 
+fn Inputs.plan_after(self, earlier: Plan) -> Plan {
+  Plan(SharedKey(@key), @roster(), @passes, earlier.carry_over(@roster(), Map.of_pairs(@equipment)))
+}
+
 data Taken { station: Text, booking: Booking }
+
+// A booking of an earlier plan, which lasts until that plan's turnaround is over.
+data Carried { station: Text, antenna: Int, start: i128, until: i128 }
 
 data Model {
   inputs: Inputs,
   roster: Roster,
   ordered: List<TimedPass>,
+  carried: List<Carried>,
   taken: List<Taken> = [],
   unseen: List<Text> = [],
 }
 
-fn Model.new(inputs: Inputs) -> Model {
+fn Model.new(inputs: Inputs, carried: [Carried] = []) -> Model {
   roster = inputs.roster()
   ordered = inputs.passes.sorted_by(pass => {
     listed = pass.windows.filter(window => roster.weight(window.station) is not none)
     (-i128(pass.priority), listed.map(window => window.start).min() else 0, copy pass.id.bytes)
   })
 
-  var model = Model { inputs, roster, ordered }, priorities = ordered.map(pass => pass.priority)
+  var model = Model { inputs, roster, ordered, carried }
+  var priorities = ordered.map(pass => pass.priority)
   priorities.dedup()
   for priority in priorities {
     passes = ordered.filter(pass => pass.priority == priority)
@@ -58,7 +71,7 @@ fn Model.line(self, pass: TimedPass) -> List<Text> {
 
 fn Model.offer(edit self, pass: TimedPass, stations: [Text]) -> Bool {
   for station in stations {
-    gear = @inputs.equipment.first_where(entry => entry.0 == station)?.1 else Equipment {}
+    gear = @inputs.gear(station)
     window = pass.windows.first_where(each => each.station == station) else panic("it sees it")
     (start, until) = (i128(window.start), i128(window.end) + gear.turnaround)
     for antenna in 1..=gear.antennas {
@@ -72,7 +85,12 @@ fn Model.offer(edit self, pass: TimedPass, stations: [Text]) -> Bool {
           and max(start, i128(other.booking.start)) < min(until, other_until)
       })
 
-      if is_down or is_occupied { continue }
+      is_carried = @carried.any(other => {
+        (other.station, other.antenna) == (station, antenna)
+          and max(start, other.start) < min(until, other.until)
+      })
+
+      if is_down or is_occupied or is_carried { continue }
       booking = Booking { pass_id: pass.id, antenna, start: window.start, end: window.end }
       @taken.push(Taken { station, booking })
       return true
@@ -112,6 +130,15 @@ fn Model.outcome(self, id: Str) -> Outcome {
   if @unseen.has(id) { :unseen } else { :busy }
 }
 
+fn Model.to_carry(self) -> List<Carried> {
+  @taken.map(each => Carried {
+    station: each.station,
+    antenna: each.booking.antenna,
+    start: each.booking.start,
+    until: i128(each.booking.end) + @inputs.gear(each.station).turnaround,
+  })
+}
+
 fn expect_same(plan: Plan, model: Model) {
   for pass in model.ordered { expect plan.outcome(pass.id) == model.outcome(pass.id) }
   for name in names {
@@ -129,8 +156,9 @@ const names: List<Text> = ["kiruna", "Kiruna", "malindi", "perth", "svalbard", "
 
 // Times are on a coarse grid, so that they often tie and touch. The larger steps take the grid to
 // the end of 64-bit time, where a turnaround runs past it.
-fn random_inputs(edit rng: random.Rng) -> Inputs {
-  step: u64 = [1, 60, u64.max_value() / 51][rng.below(3)]
+fn random_step(edit rng: random.Rng) -> u64 { [1, 60, u64.max_value() / 51][rng.below(3)] }
+
+fn random_inputs(edit rng: random.Rng, step: u64) -> Inputs {
   var inputs = Inputs { key: [u8(rng.below(256)); 16], weights: [], passes: [], equipment: [] }
   for name in names {
     if rng.below(6) == 0 { continue }
@@ -178,27 +206,58 @@ fn Inputs.shuffle(edit self, edit rng: random.Rng) {
   for edit entry in @equipment { rng.shuffle(edit entry.1.downtimes) }
 }
 
+// Compares two stations' plans with the model, as all three retire the same stations.
+fn expect_same_through_retirements(
+  edit ours: Plan,
+  edit theirs: Plan,
+  edit model: Model,
+  edit rng: random.Rng,
+  retirements: Int,
+) {
+  expect_same(ours, model)
+  expect_same(theirs, model)
+  for _ in 0..retirements {
+    name = names[rng.below(names.size)]
+    if model.roster.weight(name) is none {
+      expect ours.retire(name) fails :unknown_station(name)
+    } else {
+      model.retire(name)
+      ours.retire(name)
+      theirs.retire(name)
+    }
+
+    expect_same(ours, model)
+    expect_same(theirs, model)
+  }
+}
+
 test "plans agree with a plain planner, however inputs are listed, through retirements" (
   seed: u64,
 ) {
   var rng = random.new(seed)
-  var inputs = random_inputs(edit rng)
+  step = random_step(edit rng)
+  var inputs = random_inputs(edit rng, step)
+  var model = Model(inputs), ours = inputs.plan()
+  inputs.shuffle(edit rng)
+  var theirs = inputs.plan()
+  expect_same_through_retirements(edit ours, edit theirs, edit model, edit rng, 8)
+}
+
+// Each day has its own roster and equipment, and its passes overlap those of the day before.
+test "so do plans in a row, when each one's bookings are carried into the next" (seed: u64) {
+  var rng = random.new(seed)
+  step = random_step(edit rng)
+  var inputs = random_inputs(edit rng, step)
   var model = Model(inputs), ours = inputs.plan()
   inputs.shuffle(edit rng)
   var theirs = inputs.plan()
 
-  for _ in 0..8 {
-    expect_same(ours, model)
-    expect_same(theirs, model)
-
-    name = names[rng.below(names.size)]
-    if model.roster.weight(name) is none {
-      expect ours.retire(name) fails :unknown_station(name)
-      continue
-    }
-
-    model.retire(name)
-    ours.retire(name)
-    theirs.retire(name)
+  for _ in 0..2 {
+    inputs = random_inputs(edit rng, step)
+    model = Model(inputs, model.to_carry())
+    ours = inputs.plan_after(ours)
+    inputs.shuffle(edit rng)
+    theirs = inputs.plan_after(theirs)
+    expect_same_through_retirements(edit ours, edit theirs, edit model, edit rng, 2)
   }
 }
