@@ -23,6 +23,7 @@ Plans:
 13. Retiring a station from a plan moves only that station's passes.
 14. In a new plan, a pass's preference never changes the outcome of a pass of higher priority.
 15. A preference is never an error, never moves a pass in the order, and never displaces a pass that's already booked.
+16. When a plan's bookings are carried into the next, no antenna is double-booked across the two, counting each plan's own turnaround.
 
 ## Other rules
 - A priority is any Int, so it can be negative.

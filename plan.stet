@@ -6,7 +6,7 @@ import ./ledger { Ledger, Outcome }
 import ./pass_lottery { Roster, SharedKey }
 import ./plan_input {
   Equipment, PlanError, TimedPass, are_valid_passes, check_equipment, check_passes,
-  is_valid_equipment,
+  is_valid_equipment, is_valid_gear,
 }
 import ./plan_steps { Federation, planned, swept, without_station }
 import ./station { Booking }
@@ -149,7 +149,25 @@ pub fn Plan.carry_over(
     }
   }
 
-  equipment
+  var carried = copy equipment
+  for name, station in @ledger.stations {
+    invariant every other: Text {
+      if roster.weight(other) is not none
+          and not _rest.has(other)
+          and @ledger.stations.get(other) is some(done) {
+        carried.get(other) is some(gear)
+          and done.is_carried_over(gear_in(equipment, other), gear)
+          and is_valid_gear(gear) == is_valid_gear(gear_in(equipment, other))
+      } else {
+        carried.get(other) == equipment.get(other)
+      }
+    }
+
+    if roster.weight(name) is none { continue }
+    carried[name] = station.carry_over(equipment.get(name) else Equipment {})
+  }
+
+  carried
 }
 
 spec fn gear_in(equipment: Map<Text, Equipment>, station: Str) -> Equipment {

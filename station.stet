@@ -64,6 +64,22 @@ pub fn Station.schedule(self) -> List<Booking> {
   @bookings.sorted_by(booking => (booking.start, booking.antenna))
 }
 
+// Returns the station's next equipment, with a downtime for each booking on an antenna that it has.
+pub fn Station.carry_over(self, next: Equipment) -> Equipment {
+  claim @is_carried_over(next, result)
+  claim is_valid_gear(result) == is_valid_gear(next)
+
+  // No window starts as late as the largest u64, so a downtime that's cut off there loses nothing.
+  kept = @bookings.filter(booking => booking.antenna <= next.antennas)
+  carried = kept.map(booking => Downtime {
+    antenna: booking.antenna,
+    start: booking.start,
+    end: booking.end.saturating_add(@gear.turnaround),
+  })
+
+  Equipment { ..next, downtimes: next.downtimes + carried }
+}
+
 // Whether an antenna is neither down nor occupied from `start` up to `until`.
 pub spec fn is_clear(
   gear: Equipment,
