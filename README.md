@@ -79,6 +79,7 @@ A pass may name one *preferred* station, as in `TimedPass { id: "p1", windows, p
 | `plan.outcome(id)` | Returns `:tracked(station, antenna)`, `:unseen` or `:busy`. It fails for an unknown id. |
 | `plan.schedule(station)` | Returns the id, antenna and window of each of its passes, by start and then antenna. It fails if the station isn't on the plan's roster. |
 | `plan.retire(station)` | Takes it off the plan's roster, and offers its passes to the others. It fails, and changes nothing, if the station isn't there. |
+| `plan.carry_over(roster, equipment)` | Takes the next plan's roster and equipment, and returns that equipment with [this plan's bookings as downtimes](#one-plan-after-another). |
 
 Times and turnarounds are whole seconds, of any u64 size. `Plan.new` refuses these, with a `PlanError` that names the pass or station:
 - a repeated id, or two windows for one station in a pass
@@ -95,6 +96,51 @@ To stay in agreement:
 - **Act on `schedule`, and not on `wins`.** A plan may give a pass to a station that didn't win it.
 
 Planning 100,000 passes, each seen by 10 of 100 stations, takes about 0.5 s, with or without preferences, as test/large_plan.stet measures it. It takes up to about 2.5 s if every station has 64 antennas and they're all busy, and about 10 s if a million downtimes block them.
+
+## One plan after another
+A plan knows nothing of the one before it, so it could book an antenna that's still tracking yesterday's last pass. To prevent that, make each plan with the equipment that the earlier one's `carry_over` returns.
+
+```stet
+import federation/pass_lottery { Equipment, Plan, Roster, SharedKey, TimedPass, Window }
+import settings
+
+fn seen_by_both(id: Str, start: u64, end: u64) -> TimedPass {
+  TimedPass { id, windows: ["svalbard", "kiruna"].map(station => Window { station, start, end }) }
+}
+
+fn main() -> u8 {
+  secret = settings.secret("FEDERATION_KEY")
+  key = SharedKey.from_hex(secret?.expose() else "") else {
+    Log.line("set FEDERATION_KEY to 32 hex digits")
+    return 2
+  }
+
+  var roster = Roster.new()
+  roster.add("svalbard", 3)
+  roster.add("kiruna", 2)
+
+  var equipment = Map<Text, Equipment>()
+  equipment["svalbard"] = Equipment { turnaround: 60 }
+
+  monday = Plan.new(key, roster, [seen_by_both("p1", 86_100, 86_700)], equipment)
+  carried = monday.carry_over(roster, equipment)
+  tuesday = Plan.new(key, roster, [seen_by_both("p5", 86_400, 87_000)], carried)
+  for booking in tuesday.schedule("kiruna") {
+    Console.print("{booking.pass_id} on antenna {booking.antenna} at {booking.start}")
+  }
+
+  0
+}
+```
+
+With the key above, that prints `p5 on antenna 1 at 86400`. Svalbard wins both passes, but it's still tracking Monday's p1 when p5 rises.
+
+Each booking, at every station, becomes a downtime for its antenna, from its start until its end plus the earlier plan's turnaround. That's on top of the new plan's own downtimes. Bookings of a station or an antenna that the new plan lacks are passed over, so give `carry_over` the same roster as `Plan.new`.
+
+- **All stations must divide passes between plans alike, and carry the same bookings.** Put each pass in just one plan, by a rule that they share, such as the day of its earliest start at any station. Count every plan's times from the same moment.
+- **Bookings are carried as they are at that call.** Retiring a station from the earlier plan makes new bookings, which a later plan that's already made knows nothing of. So after such a retirement, every station must carry the bookings over again, and make the later plan again.
+- **Only that plan's own bookings are carried,** and not those that were carried into it. If a booking can outlast the whole of the next plan, carry both plans, as in `tuesday.carry_over(roster, monday.carry_over(roster, equipment))`.
+- **Save the equipment that each plan was made with.** A station that restarts needs it to make the same plan again.
 
 ## What's proved
 In the lottery (`winner`, `wins` and `standings`), for every key, roster and pass:
@@ -120,6 +166,11 @@ For every plan:
 - When no pass names a preferred station, a new plan follows the steps of the versions that had no preferences. A retirement always does.
 - In a new plan, preferences never change the order of the passes, and a pass's preference never changes the outcome of a pass of higher priority. It can leave one of the same or a lower priority untracked.
 - `Plan.new` refuses just the inputs that are [listed above](#planning-around-busy-antennas), and the other calls fail just for an unknown id or station.
+
+For two plans in a row, when the later one is made with the roster that `carry_over` was given and the equipment that it returned:
+- On no second is an antenna occupied in both, counting each plan's own turnaround. That still holds after retirements from the later plan, but not from the earlier one.
+- `carry_over` adds just the downtimes that are [described above](#one-plan-after-another), and changes nothing else about a station's equipment. It never makes good equipment bad, or bad equipment good.
+- Two stations that agreed on the earlier plan, and have the same inputs for the later one, agree on that too.
 
 No call panics or runs forever.
 
