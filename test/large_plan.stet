@@ -64,6 +64,34 @@ fn count_tracked(plan: Plan, first_station: Int) -> Int {
   tracked
 }
 
+// Plans the same passes with every booking carried over, so that each meets its own booking.
+fn plan_again_after(
+  earlier: Plan,
+  shape: Shape,
+  roster: Roster,
+  passes: [TimedPass],
+  equipment: Map<Text, Equipment>,
+) {
+  start = Clock.monotonic()
+  carried = earlier.carry_over(roster, equipment)
+  carrying = Clock.monotonic() - start
+  later = Plan(SharedKey([7; 16]), roster, passes, carried)
+  elapsed = Clock.monotonic() - start
+  if elapsed > time_limit { panic("planning after another plan took too long") }
+  Console.print("{shape.name}: carried over in {carrying}, and planned again in {elapsed}")
+
+  for pass in passes {
+    outcome = later.outcome(pass.id)
+    if (outcome == :busy) != (shape is :crowd | :crowd_preferring) {
+      panic("the wrong passes are tracked after another plan")
+    }
+
+    if outcome != :busy and outcome == earlier.outcome(pass.id) {
+      panic("an antenna is double-booked across two plans")
+    }
+  }
+}
+
 fn main() {
   for shape in Shape.all {
     var roster = Roster(), equipment = Map<Text, Equipment>()
@@ -80,6 +108,7 @@ fn main() {
     if elapsed > time_limit { panic("planning took too long") }
 
     before = count_tracked(plan, 0)
+    plan_again_after(plan, shape, roster, passes, equipment)
     plan.retire(name(0))
     after = count_tracked(plan, 1)
     Console.print(
