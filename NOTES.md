@@ -13,7 +13,7 @@ The lottery:
 6. Stations win the passes that they contest in proportion to their weights.
 7. A new version of this package picks the same winners and makes the same plans as the old one, since stations don't upgrade together. So every byte of a name or a pass's id counts, just as it's given. When no pass names a preferred station, a plan and its retirements are those of the versions that had no preferences.
 8. A pass's standings have each station that could take it once, and each would win if those above it were retired.
-9. A key can't be read back, printed or logged, even from a plan, since whoever has it can predict every winner.
+9. A key can't be read back, printed or logged, even from a plan, since whoever has it can predict every winner. Nor does a test's report, a trace or `stet eval` show it, in any form.
 
 Plans:
 

@@ -39,6 +39,8 @@ With `FEDERATION_KEY=6b1f0c9ad2e4478391a5be07c3d8f265`, that prints `tracking 57
 
 `winner` takes about 60 ns, plus 25 to 35 ns for each station that can see the pass, as bench/main.stet measures it, and doesn't allocate.
 
+A key is *sealed*, so a failing test, `trace` and `stet eval` never show it. In place of a key, a plan or anything that holds one, they may just say "a value that can't be shown", so look at a plan's outcomes and schedules instead. They can still show the bytes or the hex that you made the key from, so keep those inside the function that makes it. Stet doesn't allow a sealed value in a `const`, in a failure, in a stored function's arguments, or in a result that's passed between cores, and a test can't run a port that returns one. So make a key in a function, and pass it as an argument.
+
 ## Running a federation
 - **Describe each pass in the same way everywhere.** Make its id from what all stations agree on, such as a catalog number and an orbit number, and not from a station's own rise time. Work out `visible_to` from the same orbital elements. Stations that disagree on either may both track a pass, or both leave it.
 - **Names are compared byte for byte,** so `Kiruna` isn't `kiruna`. A name in `visible_to` that isn't on the roster is passed over, as a retired station's should be. Order and repeats make no difference.
@@ -188,7 +190,7 @@ These are only tested:
 - A delay is within 2 × 10^−7 of the logarithm of `score | 1`, and a higher score never has a longer one.
 - The steps are the same from one version to the next. The tests pin scores, delays, winners, standings and plans that came from a separate implementation, and compare the package with plain models.
 - Stations that act on `wins` drop no pass while one roster edit is reaching them in [the order above](#running-a-federation). That isn't true of stations that follow plans.
-- A caller can't read a `SharedKey`'s bytes, print it, log it or turn it into JSON, and nor does a plan give it away.
+- A caller can't read a `SharedKey`'s bytes, print it, log it or turn it into JSON, and nor does a plan give it away. Test reports, traces and `stet eval` don't show it either.
 - The defaults for a priority, a preference and equipment, and how long planning takes.
 - Which error a refusal gives, the name in it, and its wording.
 

@@ -15,7 +15,8 @@ pub type Outcome = tracked(Text, Int) | unseen | busy
 
 // A pass has no outcome while it's waiting to be offered.
 pub type Ledger {
-  key: SharedKey,
+  // Stet won't copy a plan for its caller if that holds a seal, unless the seal is in a Frozen.
+  key: Frozen<SharedKey>,
   pub readonly roster: Roster,
   pub readonly stations: Map<Text, Station>,
   pub readonly outcomes: Map<Text, Outcome>,
@@ -69,7 +70,7 @@ pub fn Ledger.new(key: SharedKey, roster: Roster, equipment: Map<Text, Equipment
   stations =
     Map.of(roster.stations(), name => (name, Station(equipment.get(name) else Equipment {})))
   Ledger {
-    key,
+    key: Frozen.of(key),
     roster,
     stations,
     outcomes: Map(),

@@ -23,7 +23,9 @@ test "a refused edit changes nothing" {
 expect "{RosterError.already_listed("kiruna")}" == "kiruna is already on the roster"
 expect "{RosterError.not_listed("kiruna")}" == "kiruna isn't on the roster"
 
-const key = SharedKey([0, 1, 2, 3, 4, 5, 6, 7, 8, 9, 10, 11, 12, 13, 14, 15])
+fn key() -> SharedKey {
+  SharedKey([0, 1, 2, 3, 4, 5, 6, 7, 8, 9, 10, 11, 12, 13, 14, 15])
+}
 
 fn orbit(number: Int, visible_to: [Text]) -> Pass { Pass { id: "25544/{number}", visible_to } }
 
@@ -33,7 +35,7 @@ fn tally(stations: [(Str, u64)], passes: Int) -> Map<Text, Int> {
   var wins = Map<Text, Int>(), pass = orbit(0, stations.map(((name, _)) => "{name}"))
   for number in 0..passes {
     pass.id = "25544/{number}"
-    wins.increment(roster.winner(key, pass) else panic("every station can see the pass"))
+    wins.increment(roster.winner(key(), pass) else panic("every station can see the pass"))
   }
 
   wins
@@ -49,7 +51,7 @@ test "winners are the same in every version" {
       if (number >> bit) % 2 == 1 { visible_to.push(name) }
     }
 
-    winners.add(roster_of(stations).winner(key, orbit(number, visible_to)) else "-")
+    winners.add(roster_of(stations).winner(key(), orbit(number, visible_to)) else "-")
   }
 
   expect winners == "-abacacadabbcccceabaccccdabacabbffbbcfbbfffafcbbfffbccbcffbbcccf"
@@ -59,15 +61,15 @@ test "winners are the same in every version" {
 
 test "nobody takes a pass that no station on the roster can see" {
   roster = roster_of([("kiruna", 3)])
-  expect roster.winner(key, orbit(1, [])) is none
-  expect roster.winner(key, orbit(1, ["Kiruna", "retired"])) is none
-  expect not roster.wins(key, orbit(1, ["retired"]), each("kiruna", "retired"))
-  expect Roster().winner(key, orbit(1, ["kiruna"])) is none
+  expect roster.winner(key(), orbit(1, [])) is none
+  expect roster.winner(key(), orbit(1, ["Kiruna", "retired"])) is none
+  expect not roster.wins(key(), orbit(1, ["retired"]), each("kiruna", "retired"))
+  expect Roster().winner(key(), orbit(1, ["kiruna"])) is none
 }
 
 test "a station of zero weight takes a pass when the others can't see it" {
   roster = roster_of([("kiruna", 1), ("standby", 0)])
-  expect roster.wins(key, orbit(1, ["standby"]), "standby")
+  expect roster.wins(key(), orbit(1, ["standby"]), "standby")
   expect tally([("standby", 0), ("kiruna", 1)], 1000) == Map.of_pairs([("kiruna", 1000)])
 }
 
@@ -116,7 +118,7 @@ test "long standings are the same in every version" {
   names = List.filled_by(20, i => "Ground-Station-Number-{i}")
   roster = roster_of(List.filled_by(20, i => (names[i][..], u64(i % 5))))
   order = [13, 14, 11, 3, 17, 2, 4, 8, 18, 12, 9, 1, 19, 7, 6, 16, 15, 5, 10, 0]
-  expect roster.standings(key, orbit(1, names)).map(entry => "{entry.station}")
+  expect roster.standings(key(), orbit(1, names)).map(entry => "{entry.station}")
     == order.map(i => names[i])
 }
 
@@ -125,10 +127,10 @@ test "every station in long standings takes over in its turn" {
   names = List.filled_by(size, i => "station-{i}")
   var roster = roster_of(List.filled_by(size, i => (names[i][..], u64(i % 5))))
   pass = orbit(size, names + ["unlisted"] + names.reversed())
-  standings = roster.standings(key, pass)
+  standings = roster.standings(key(), pass)
   expect standings.size == size
   for entry in standings {
-    expect roster.winner(key, pass) == entry.station
+    expect roster.winner(key(), pass) == entry.station
     roster.remove(entry.station)
   }
 }
@@ -136,15 +138,15 @@ test "every station in long standings takes over in its turn" {
 test "the standings say who takes over as each winner retires" (number: Int) {
   var roster = roster_of([("a", 1), ("b", 2), ("c", 0), ("d", 0), ("unseeing", 9)])
   pass = orbit(number, ["d", "a", "b", "unlisted", "a", "c", "d"])
-  standings = roster.standings(key, pass)
+  standings = roster.standings(key(), pass)
   expect standings.size == 4
   for entry in standings {
-    expect roster.winner(key, pass) == entry.station
+    expect roster.winner(key(), pass) == entry.station
     expect roster.weight(entry.station) == entry.weight
     roster.remove(entry.station)
   }
 
-  expect roster.standings(key, pass).is_empty()
+  expect roster.standings(key(), pass).is_empty()
 }
 
 // A weight of none means that the station isn't on the roster.
@@ -165,7 +167,7 @@ test "no pass is dropped while an edit is reaching the stations" {
   others: List<Text> = ["a", "b", "standby"]
   for number in 0..400 {
     pass = orbit(number, others[number % 4..] + ["edited"])
-    expect more.wins(key, pass, "edited")
-      or others.any(station => more.wins(key, pass, station) and less.wins(key, pass, station))
+    expect more.wins(key(), pass, "edited")
+      or others.any(station => more.wins(key(), pass, station) and less.wins(key(), pass, station))
   }
 }

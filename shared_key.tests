@@ -35,8 +35,8 @@ test "a pass's id is hashed whole, and as it's spelled" {
 }
 
 test "a key's hex gives its bytes" (bytes: [u8; 16]) {
-  expect SharedKey.from_hex(codec.hex(bytes)) == SharedKey(bytes)
-  expect SharedKey.from_hex(codec.hex(bytes).upper_ascii()) == SharedKey(bytes)
+  expect SharedKey.from_hex(codec.hex(bytes))?.bytes() == bytes
+  expect SharedKey.from_hex(codec.hex(bytes).upper_ascii())?.bytes() == bytes
 }
 
 test "anything but 32 hex digits is refused" {

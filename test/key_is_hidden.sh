@@ -28,7 +28,8 @@ STET
   fi
 }
 
-expect_refused private-field 'Console.print("{key.bytes[0]}")'
+expect_refused private-field '_ = key.hidden'
+expect_refused not-public 'Console.print("{key.bytes()[0]}")'
 expect_refused not-printable 'Console.print("{key}")'
 expect_refused interpolation-type 'Log.line("{key}")'
 expect_refused unmet-trait 'Console.print(json.encode(key))'

@@ -195,6 +195,13 @@ test "a retired station's pass doesn't displace one of a lower priority" {
   expect afresh.outcome("p1") == :tracked("kiruna", 1) and afresh.outcome("p2") == :busy
 }
 
+test "a plan is copied like any other value, though its key is sealed" {
+  var plan = plan_of([seen_by(["svalbard"], "p1", 0, 600)]), history = List<Plan>()
+  history.push(plan)
+  plan.retire("svalbard")
+  expect history[0].outcome("p1") == :tracked("svalbard", 1)
+}
+
 // One letter for each pass: its station's initial, which is a capital on antenna 2.
 fn initials(plan: Plan, passes: [TimedPass]) -> Text {
   passes
