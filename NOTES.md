@@ -25,6 +25,10 @@ Plans:
 15. A preference is never an error, never moves a pass in the order, and never displaces a pass that's already booked.
 16. When a plan's bookings are carried into the next, no antenna is double-booked across the two, counting each plan's own turnaround.
 
+Callers:
+
+17. No call panics, and a program that says `must not panic` can be released whichever calls it makes.
+
 ## Other rules
 - A priority is any Int, so it can be negative.
 - If a plan's input has several faults, the refusal names one of them. Which one can depend on how the input is listed.

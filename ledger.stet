@@ -2,7 +2,7 @@
 import ./asking { is_in_line, line_of }
 import ./pass_lottery { Roster, SharedKey }
 import ./plan_input {
-  Equipment, PlanError, TimedPass, Window, are_valid_passes, are_valid_windows, is_valid_equipment,
+  Equipment, PlanError, TimedPass, Window, are_valid_passes, are_valid_windows, is_valid_gear,
 }
 import ./plan_steps {
   Decision, Federation, is_free, lowest_antenna, offer_follows_line, offered, offered_to_preferred,
@@ -63,7 +63,10 @@ pub type Ledger {
   }
 
 pub fn Ledger.new(key: SharedKey, roster: Roster, equipment: Map<Text, Equipment>) -> Ledger {
-  proved require is_valid_equipment(roster, equipment)
+  // `is_valid_equipment` would ask for more than this needs, and it calls `Roster.weight`. A
+  // caller's proof can only assume that such a call returns, which isn't enough for
+  // `must not panic`.
+  proved require every _, gear in equipment { is_valid_gear(gear) }
   claim identical(result.federation(), Federation { key, roster, equipment })
   claim result.outcomes.is_empty() and result.decisions.size == 0
 
