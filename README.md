@@ -94,6 +94,7 @@ A bad window is refused even when its station isn't on the roster, and so is a s
 To stay in agreement:
 - **Stations need the same key, roster, passes, preferences, equipment and retirements, retired in the same order.** Each needs every pass and everyone's equipment, even for passes that it can't see, since one difference can move many passes. How the inputs are listed makes no difference.
 - **Retiring a station isn't the same as planning without it.** `retire` moves only that station's passes. A plan made afresh from the smaller roster may differ more. So a station that restarts should plan from the original roster, and then repeat the retirements.
+- **A retirement rewrites the past.** `retire` isn't given a time, so it offers all of the station's passes again, even those that are over. The plan may then name another station for a pass that the retired one has already tracked, which misleads whoever is comparing logs. That booking also takes an antenna and its turnaround, so it can block a pass that's still to come. To find who was to track an earlier pass, ask a copy of the plan from before the retirement: keep `before = copy plan`, and call `before.outcome(id)`.
 - **A plan has its own copy of the roster.** Editing a `Roster` doesn't change a plan, and `retire` doesn't change the `Roster`.
 - **Act on `schedule`, and not on `wins`.** A plan may give a pass to a station that didn't win it.
 

@@ -195,6 +195,18 @@ test "a retired station's pass doesn't displace one of a lower priority" {
   expect afresh.outcome("p1") == :tracked("kiruna", 1) and afresh.outcome("p2") == :busy
 }
 
+test "a retirement moves passes that are over, and a copy from before it still has them" {
+  var plan = plan_with("kiruna", Equipment { turnaround: 200 }, [
+    seen_by(["svalbard", "kiruna"], "p1", 0, 600),
+    seen_by(["svalbard", "kiruna"], "p5", 700, 1300),
+  ])
+
+  before = copy plan
+  plan.retire("svalbard")
+  expect plan.outcome("p1") == :tracked("kiruna", 1) and plan.outcome("p5") == :busy
+  expect before.outcome(each("p1", "p5")) == :tracked("svalbard", 1)
+}
+
 test "a plan is copied like any other value, though its key is sealed" {
   var plan = plan_of([seen_by(["svalbard"], "p1", 0, 600)]), history = List<Plan>()
   history.push(plan)
