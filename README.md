@@ -73,6 +73,8 @@ for booking in plan.schedule("kiruna") {
 
 That prints `p5 on antenna 2 at 360`. Svalbard wins both passes, but it's still tracking p1 when p5 rises.
 
+**A window's length never earns a station the pass.** A winner that sees a pass for ten seconds takes it from a station that sees it for ten minutes. So leave out windows that are too short to use, by the same rule at every station.
+
 A pass may name one *preferred* station, as in `TimedPass { id: "p1", windows, preferred: "tromso" }`, which is asked before the lottery's winner. That's only a wish, and is never an error. It's passed over if the station has no room, has no window for the pass or isn't on the roster, so a misspelled name goes unnoticed. A standby is passed over too, unless only standbys can see the pass. Upgrade every station before any pass names one.
 
 | Call | What it does |

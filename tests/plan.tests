@@ -69,6 +69,13 @@ test "the longest turnaround doesn't wrap" {
   expect plan.outcome("p2") == :busy
 }
 
+test "a window's length never earns a station the pass" {
+  var pass = seen_by(["kiruna"], "p1", 0, 600)
+  expect plan_of([pass]).outcome("p1") == :tracked("kiruna", 1)
+  pass.windows.push(Window { station: "svalbard", start: 290, end: 300 })
+  expect plan_of([pass]).outcome("p1") == :tracked("svalbard", 1)
+}
+
 test "a tie goes to the id whose bytes sort first" {
   plan = plan_of([seen_by(["svalbard"], "p2", 0, 600), seen_by(["svalbard"], "p10", 0, 600)])
   expect plan.outcome("p10") == :tracked("svalbard", 1)
