@@ -1,7 +1,7 @@
 # Notes
 
 ## Open questions about the spec
-- **May a pass prefer a standby?** A pass goes to its preferred station "if that can take it", but rule 4 says that a plan never gives a station of zero weight a pass that one of positive weight can see. We keep rule 4: a preferred station has to be in the pass's line, so a standby is passed over unless only standbys can see the pass. A group whose own station is a standby has to give it a weight. The alternative is to make preferences an exception to rule 4. Decide before any pass names a standby, since changing it later changes plans.
+None.
 
 ## Rules that must always hold
 The lottery:

@@ -67,3 +67,10 @@ The numbers go on from the list above, with the same key and roster. Cases 8 to 
 10. **A window's length counts for nothing.** Kiruna sees p1 at 0–600, and svalbard only at 290–300. Svalbard takes it, so 10 seconds are tracked where 600 could be. Should README.md tell callers to leave out windows that are too short to use?
 11. **Taking the lowest antenna can drop a pass that would fit.** Svalbard has two antennas, and antenna 2 is down at 700–1000. Only it sees p1 at 0–600 and p5 at 300–900. p1 goes on antenna 1 and p5 is busy, though both fit the other way round.
 12. **A program that says `must not panic` can't be released if it makes a plan,** though README.md says that no call panics. With just `Plan(SharedKey([7; 16]), Roster(), [])` and a call to `schedule`, `stet release` reports "an unproved guard at deps/federation.pass_lottery/asking.stet:52, and 5 other places". No panic was seen, and the same program proves inside this package's folder, so it may be a limit of the toolchain. A caller that only uses the lottery is released, and so is one that says `must only panic explicitly`.
+
+## The owner's answers to both reviews
+- The key is sealed, so tests and `stet eval` no longer print it.
+- Case 8: `carry_over` takes one plan's bookings into the next.
+- Case 12: such a program is now released.
+- Cases 2 and 10: the behavior stands, and README.md warns of it.
+- Every other case stands as it is. A preference is no exception for a standby.
