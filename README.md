@@ -140,7 +140,7 @@ fn main() -> u8 {
 
 With the key above, that prints `p5 on antenna 1 at 86400`. Svalbard wins both passes, but it's still tracking Monday's p1 when p5 rises.
 
-Each booking, at every station, becomes a downtime for its antenna, from its start until its end plus the earlier plan's turnaround. That's on top of the new plan's own downtimes. Bookings of a station or an antenna that the new plan lacks are passed over, so give `carry_over` the same roster as `Plan.new`.
+Each booking, at every station, becomes a downtime for its antenna, from its start until its end plus the earlier plan's turnaround, or until the largest u64 if that's sooner. That's on top of the new plan's own downtimes. Bookings of a station or an antenna that the new plan lacks are passed over, so give `carry_over` the same roster as `Plan.new`.
 
 - **All stations must divide passes between plans alike, and carry the same bookings.** Put each pass in just one plan, by a rule that they share, such as the day of its earliest start at any station. Count every plan's times from the same moment.
 - **Bookings are carried as they are at that call.** Retiring a station from the earlier plan makes new bookings, which a later plan that's already made knows nothing of. So after such a retirement, every station must carry the bookings over again, and make the later plan again.
