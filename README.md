@@ -177,7 +177,7 @@ For two plans in a row, when the later one is made with the roster that `carry_o
 - `carry_over` adds just the downtimes that are [described above](#one-plan-after-another), and changes nothing else about a station's equipment. It never makes good equipment bad, or bad equipment good.
 - Two stations that agreed on the earlier plan, and have the same inputs for the later one, agree on that too.
 
-No call panics or runs forever. A program that says `must not panic` can use any of them, and test/caller_must_not_panic.sh releases one that uses them all.
+No call panics or runs forever. A program that says `must not panic` can use any of them, and slow/caller_must_not_panic.sh releases one that uses them all. That script is too slow for `stet test`, so run it by hand after a change.
 
 Every module is under Stet's `must be proved`, so a release is refused if one of these proofs is replaced by a test. test/must_be_proved.sh checks that.
 

@@ -1,6 +1,9 @@
 #!/bin/sh
 # A program that says `must not panic` has to prove that of the packages it adds, and with fewer
 # assumptions than the package's own proofs get. This expects such a program to be released.
+#
+# It takes over a minute with an empty cache, so the gate doesn't run it. Run it from the project's
+# top after any change to the package's code or claims.
 set -eu
 
 package=$PWD
