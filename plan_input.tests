@@ -1,3 +1,5 @@
+import ./tests/federation { equip }
+
 fn pass_of(id: Str, windows: [(Str, u64, u64)]) -> TimedPass {
   TimedPass { id, windows: windows.map(((station, start, end)) => Window { station, start, end }) }
 }
@@ -24,7 +26,7 @@ test "a window ends after it starts" {
 fn check_station(station: Str, gear: Equipment) {
   var roster = Roster()
   roster.add("kiruna", 0)
-  check_equipment(roster, Map.of_pairs([("{station}", gear)]))
+  check_equipment(roster, equip([station], gear))
 }
 
 test "a station has 1 to 64 antennas" {

@@ -1,6 +1,5 @@
 import ./plan_input { Downtime }
-
-const forever = u64.max_value()
+import ./tests/federation { forever }
 
 fn during(start: u64, end: u64) -> Window { Window { station: "svalbard", start, end } }
 

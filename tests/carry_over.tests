@@ -1,18 +1,10 @@
 // Worked examples of carrying one plan's bookings into the next, as a caller sees them.
 import pass_lottery { Downtime, Equipment, Plan, Roster, TimedPass }
-import ./federation { four_stations, seen_by, shared_key }
-
-const forever = u64.max_value()
+import ./federation { equip, forever, four_stations, plan_of, seen_by, shared_key }
 
 // Svalbard is first in line for p1 and p5, and kiruna is second.
 fn contested(id: Str, start: u64, end: u64) -> TimedPass {
   seen_by(["svalbard", "kiruna"], id, start, end)
-}
-
-fn at_svalbard(gear: Equipment) -> Map<Text, Equipment> { Map.of_pairs([("svalbard", gear)]) }
-
-fn plan_of(passes: [TimedPass], equipment: Map<Text, Equipment> = Map()) -> Plan {
-  Plan(shared_key(), four_stations(), passes, equipment)
 }
 
 fn plan_after(
@@ -36,30 +28,31 @@ test "a booking that's carried over keeps its antenna" {
 }
 
 test "the earlier turnaround is carried too, whatever the new one is" {
-  first = plan_of([contested("p1", 86_100, 86_400)], at_svalbard(Equipment { turnaround: 60 }))
+  first =
+    plan_of([contested("p1", 86_100, 86_400)], equip(["svalbard"], Equipment { turnaround: 60 }))
   expect first.outcome("p1") == :tracked("svalbard", 1)
 
-  equipment = at_svalbard(Equipment { turnaround: each(60, 0, 600) })
+  equipment = equip(["svalbard"], Equipment { turnaround: each(60, 0, 600) })
   (start, station) = each((86_459, "kiruna"), (86_460, "svalbard"))
   second = plan_after(first, contested("p5", u64(start), 87_000), equipment)
   expect second.outcome("p5") == :tracked(station, 1)
 }
 
 test "a turnaround that runs past the end of 64-bit time is carried to the last second" {
-  first = plan_of([contested("p1", 0, 10)], at_svalbard(Equipment { turnaround: forever }))
+  first = plan_of([contested("p1", 0, 10)], equip(["svalbard"], Equipment { turnaround: forever }))
   second = plan_after(first, contested("p5", forever - 1, forever))
   expect second.outcome("p5") == :tracked("kiruna", 1)
 }
 
 test "a booking takes only its own antenna, on top of the new plan's downtimes" {
   var gear = Equipment { antennas: 2 }
-  first = plan_of([contested("p1", 86_100, 86_700)], at_svalbard(gear))
+  first = plan_of([contested("p1", 86_100, 86_700)], equip(["svalbard"], gear))
   expect first.outcome("p1") == :tracked("svalbard", 1)
 
   p5 = contested("p5", 86_400, 87_000)
-  expect plan_after(first, p5, at_svalbard(gear)).outcome("p5") == :tracked("svalbard", 2)
+  expect plan_after(first, p5, equip(["svalbard"], gear)).outcome("p5") == :tracked("svalbard", 2)
   gear.downtimes.push(Downtime { antenna: 2, start: 86_000, end: 90_000 })
-  expect plan_after(first, p5, at_svalbard(gear)).outcome("p5") == :tracked("kiruna", 1)
+  expect plan_after(first, p5, equip(["svalbard"], gear)).outcome("p5") == :tracked("kiruna", 1)
 }
 
 test "the bookings of a station that the new plan lacks are passed over" {
@@ -70,9 +63,9 @@ test "the bookings of a station that the new plan lacks are passed over" {
   expect second.outcome("p5") == :tracked("kiruna", 1)
 }
 
-test "so are those of an antenna that it lacks" {
+test "the bookings of an antenna that the new plan lacks are passed over" {
   passes = [contested("p1", 0, 600), contested("p2", 100, 900)]
-  first = plan_of(passes, at_svalbard(Equipment { antennas: 2 }))
+  first = plan_of(passes, equip(["svalbard"], Equipment { antennas: 2 }))
   expect first.outcome("p2") == :tracked("svalbard", 2)
   expect plan_after(first, contested("p5", 600, 1200)).outcome("p5") == :tracked("svalbard", 1)
 }
@@ -96,9 +89,9 @@ test "a booking that outlasts the next plan has to be carried into the one after
 
 test "bad equipment is still refused" {
   (first, p5) = (plan_of([contested("p1", 0, 600)]), contested("p5", 300, 900))
-  no_antennas = at_svalbard(Equipment { antennas: 0 })
+  no_antennas = equip(["svalbard"], Equipment { antennas: 0 })
   expect plan_after(first, p5, no_antennas) fails :bad_antenna_count("svalbard", 0)
-  expect plan_after(first, p5, at_svalbard(Equipment {}), Roster()) fails :unknown_station(
+  expect plan_after(first, p5, equip(["svalbard"], Equipment {}), Roster()) fails :unknown_station(
     "svalbard"
   )
 }

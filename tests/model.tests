@@ -57,7 +57,11 @@ fn expect_plain_answers(key: [u8; 16], roster: Roster, stations: [Station], pass
   }
 }
 
-test "they agree on stations of any name" (key: [u8; 16], id: Text, weights: Map<Text, u64>) {
+test "the package agrees with a plain lottery on stations of any name" (
+  key: [u8; 16],
+  id: Text,
+  weights: Map<Text, u64>,
+) {
   var roster = Roster()
   for name, weight in weights { roster.add(name, weight) }
   stations = weights.map((name, weight) => Station { name, weight })
@@ -68,7 +72,10 @@ test "they agree on stations of any name" (key: [u8; 16], id: Text, weights: Map
 type Site = kiruna | malindi | perth | svalbard | troll
 type Step = put(Site, u64) | remove(Site) | contest(Text, List<Site>)
 
-test "the package agrees with a plain lottery" (key: [u8; 16], steps: List<Step>) {
+test "the package agrees with a plain lottery as the roster is edited" (
+  key: [u8; 16],
+  steps: List<Step>,
+) {
   var roster = Roster(), stations = List<Station>()
   for site in Site.all {
     roster.add(site.name, 1)

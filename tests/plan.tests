@@ -1,14 +1,6 @@
 // Worked examples of plans, as a caller sees them.
 import pass_lottery { Booking, Downtime, Equipment, Pass, Plan, TimedPass, Window }
-import ./federation { four_stations, seen_by, shared_key }
-
-const forever = u64.max_value()
-
-fn plan_of(passes: [TimedPass]) -> Plan { Plan(shared_key(), four_stations(), passes) }
-
-fn plan_with(station: Str, gear: Equipment, passes: [TimedPass]) -> Plan {
-  Plan(shared_key(), four_stations(), passes, Map.of_pairs([("{station}", gear)]))
-}
+import ./federation { equip, forever, four_stations, plan_of, seen_by, shared_key }
 
 test "the standings that these examples rely on" {
   (id, expected) = each(
@@ -57,14 +49,14 @@ test "winners come first, within a priority" {
 test "the next pass may begin as a turnaround ends, and no sooner" {
   start: u64 = each(660, 659)
   passes = [seen_by(["svalbard"], "p1", 0, 600), seen_by(["svalbard"], "p2", start, 900)]
-  plan = plan_with("svalbard", Equipment { turnaround: 60 }, passes)
+  plan = plan_of(passes, equip(["svalbard"], Equipment { turnaround: 60 }))
   expect plan.outcome("p1") == :tracked("svalbard", 1)
   expect plan.outcome("p2") == if start == 660 { :tracked("svalbard", 1) } else { :busy }
 }
 
 test "the longest turnaround doesn't wrap" {
   passes = [seen_by(["svalbard"], "p1", 0, 10), seen_by(["svalbard"], "p2", forever - 1, forever)]
-  plan = plan_with("svalbard", Equipment { turnaround: forever }, passes)
+  plan = plan_of(passes, equip(["svalbard"], Equipment { turnaround: forever }))
   expect plan.outcome("p1") == :tracked("svalbard", 1)
   expect plan.outcome("p2") == :busy
 }
@@ -84,13 +76,14 @@ test "a tie goes to the id whose bytes sort first" {
 
 test "two antennas work around a downtime" {
   gear = Equipment { antennas: 2, downtimes: [Downtime { antenna: 1, start: 0, end: 50 }] }
-  plan = plan_with("svalbard", gear, [
+  passes = [
     seen_by(["svalbard"], "p1", 0, 600),
     seen_by(["svalbard"], "p2", 100, 700),
     seen_by(["svalbard"], "p3", 200, 800),
     seen_by(["svalbard"], "p5", 600, 900),
-  ])
+  ]
 
+  plan = plan_of(passes, equip(["svalbard"], gear))
   expect plan.schedule("svalbard") == [
     Booking { pass_id: "p1", antenna: 2, start: 0, end: 600 },
     Booking { pass_id: "p2", antenna: 1, start: 100, end: 700 },
@@ -124,15 +117,15 @@ test "bad passes are refused, even for a station that isn't on the roster" {
 
 test "bad equipment is refused" {
   antennas = each(0, 65)
-  expect plan_with("kiruna", Equipment { antennas }, []) fails :bad_antenna_count(
+  expect plan_of([], equip(["kiruna"], Equipment { antennas })) fails :bad_antenna_count(
     "kiruna",
     antennas,
   )
   backwards = Equipment { downtimes: [Downtime { antenna: 1, start: 50, end: 40 }] }
-  expect plan_with("kiruna", backwards, []) fails :empty_downtime("kiruna")
+  expect plan_of([], equip(["kiruna"], backwards)) fails :empty_downtime("kiruna")
   second = Equipment { downtimes: [Downtime { antenna: 2, start: 0, end: 50 }] }
-  expect plan_with("kiruna", second, []) fails :no_such_antenna("kiruna", 2)
-  expect plan_with("troll", Equipment {}, []) fails :unknown_station("troll")
+  expect plan_of([], equip(["kiruna"], second)) fails :no_such_antenna("kiruna", 2)
+  expect plan_of([], equip(["troll"], Equipment {})) fails :unknown_station("troll")
 }
 
 expect plan_of([]).schedule(each("svalbard", "kiruna", "tromso", "rooftop")).is_empty()
@@ -203,11 +196,12 @@ test "a retired station's pass doesn't displace one of a lower priority" {
 }
 
 test "a retirement moves passes that are over, and a copy from before it still has them" {
-  var plan = plan_with("kiruna", Equipment { turnaround: 200 }, [
+  passes = [
     seen_by(["svalbard", "kiruna"], "p1", 0, 600),
     seen_by(["svalbard", "kiruna"], "p5", 700, 1300),
-  ])
+  ]
 
+  var plan = plan_of(passes, equip(["kiruna"], Equipment { turnaround: 200 }))
   before = copy plan
   plan.retire("svalbard")
   expect plan.outcome("p1") == :tracked("kiruna", 1) and plan.outcome("p5") == :busy

@@ -244,7 +244,7 @@ test "plans agree with a plain planner, however inputs are listed, through retir
 }
 
 // Each day has its own roster and equipment, and its passes overlap those of the day before.
-test "so do plans in a row, when each one's bookings are carried into the next" (seed: u64) {
+test "plans in a row agree with a plain planner, when bookings are carried over" (seed: u64) {
   var rng = random.new(seed)
   step = random_step(edit rng)
   var inputs = random_inputs(edit rng, step)

@@ -1,23 +1,11 @@
 // Worked examples of passes that prefer a station. plan.tests has the standings that they rely on.
 import pass_lottery { Booking, Downtime, Equipment, Plan, TimedPass, Window }
-import ./federation { four_stations, seen_by, shared_key }
+import ./federation { equip, four_stations, plan_of, preferring, seen_by, shared_key }
 
 const two: [Str] = ["svalbard", "kiruna"]
 const three: [Str] = ["svalbard", "kiruna", "tromso"]
 
-fn preferring(station: Str, pass: TimedPass) -> TimedPass {
-  TimedPass { ..pass, preferred: station }
-}
-
-fn plan_of(passes: [TimedPass], equipment: Map<Text, Equipment> = Map()) -> Plan {
-  Plan(shared_key(), four_stations(), passes, equipment)
-}
-
-// Each of the stations has its antenna 1 down from 0 to 100.
-fn down_at(stations: [Str], antennas: Int = 1) -> Map<Text, Equipment> {
-  gear = Equipment { antennas, downtimes: [Downtime { antenna: 1, start: 0, end: 100 }] }
-  Map.of(stations, station => ("{station}", gear))
-}
+const down = Equipment { downtimes: [Downtime { antenna: 1, start: 0, end: 100 }] }
 
 test "a preference is met" {
   p1 = seen_by(three, "p1", 0, 600)
@@ -38,9 +26,10 @@ test "the preferred station is booked for its own window" {
 
 test "a preferred station needs room" {
   passes = [preferring("tromso", seen_by(three, "p1", 0, 600))]
-  expect plan_of(passes, down_at(["tromso"])).outcome("p1") == :tracked("svalbard", 1)
-  expect plan_of(passes, down_at(["tromso", "svalbard"])).outcome("p1") == :tracked("kiruna", 1)
-  expect plan_of(passes, down_at(["tromso"], antennas: 2)).outcome("p1") == :tracked("tromso", 2)
+  expect plan_of(passes, equip(["tromso"], down)).outcome("p1") == :tracked("svalbard", 1)
+  expect plan_of(passes, equip(["tromso", "svalbard"], down)).outcome("p1") == :tracked("kiruna", 1)
+  with_a_spare = equip(["tromso"], Equipment { ..down, antennas: 2 })
+  expect plan_of(passes, with_a_spare).outcome("p1") == :tracked("tromso", 2)
 }
 
 test "a preference takes the winner's place" {
@@ -68,7 +57,7 @@ test "a preference doesn't jump the order" {
 
 test "the winner is still asked in sweep 1" {
   passes = [preferring("kiruna", seen_by(two, "p1", 0, 600)), seen_by(["svalbard"], "p5", 300, 900)]
-  plan = plan_of(passes, down_at(["kiruna"]))
+  plan = plan_of(passes, equip(["kiruna"], down))
   expect plan.outcome("p1") == :tracked("svalbard", 1)
   expect plan.outcome("p5") == :busy
 }
@@ -82,7 +71,7 @@ test "a station with no window, or that isn't on the roster, is passed over" {
 test "a preferred standby is passed over, even when the others are busy" {
   passes = [preferring("rooftop", seen_by(["kiruna", "rooftop"], "p1", 0, 600))]
   expect plan_of(passes).outcome("p1") == :tracked("kiruna", 1)
-  expect plan_of(passes, down_at(["kiruna"])).outcome("p1") == :busy
+  expect plan_of(passes, equip(["kiruna"], down)).outcome("p1") == :busy
 }
 
 test "a pass that only standbys can see may prefer one of them" {
