@@ -1,8 +1,8 @@
 // Worked examples of carrying one plan's bookings into the next, as a caller sees them.
 import pass_lottery { Downtime, Equipment, Plan, Roster, TimedPass }
-import ./federation { equip, forever, four_stations, plan_of, seen_by, shared_key }
+import ./federation { equip, forever, four_stations, plan_of, preferring, seen_by, shared_key }
 
-// Svalbard is first in line for p1 and p5, and kiruna is second.
+// Svalbard is first in line for p1 and p5, and kiruna is second. For p4 it's the other way round.
 fn contested(id: Str, start: u64, end: u64) -> TimedPass {
   seen_by(["svalbard", "kiruna"], id, start, end)
 }
@@ -35,6 +35,16 @@ test "the earlier turnaround is carried too, whatever the new one is" {
   equipment = equip(["svalbard"], Equipment { turnaround: each(60, 0, 600) })
   (start, station) = each((86_459, "kiruna"), (86_460, "svalbard"))
   second = plan_after(first, contested("p5", u64(start), 87_000), equipment)
+  expect second.outcome("p5") == :tracked(station, 1)
+}
+
+test "a turnaround must end before a carried booking starts" {
+  first = plan_of([contested("p1", 1000, 1600)])
+  expect first.outcome("p1") == :tracked("svalbard", 1)
+
+  equipment = equip(["svalbard"], Equipment { turnaround: 60 })
+  (end, station) = each((940, "svalbard"), (941, "kiruna"))
+  second = plan_after(first, contested("p5", 400, u64(end)), equipment)
   expect second.outcome("p5") == :tracked(station, 1)
 }
 
@@ -76,6 +86,29 @@ test "a booking that a retirement moved is carried at its new station" {
   expect plan_after(first, seen_by(["kiruna"], "p5", 86_400, 87_000)).outcome("p5") == :busy
   second = plan_after(first, contested("p5", 86_400, 87_000))
   expect second.outcome("p5") == :tracked("svalbard", 1)
+}
+
+test "a retirement respects carried bookings" {
+  first = plan_of([contested("p4", 86_100, 86_700)])
+  expect first.outcome("p4") == :tracked("kiruna", 1)
+
+  p5 = seen_by(["svalbard", "kiruna", "tromso"], "p5", 86_400, 87_000)
+  var second = plan_after(first, p5), alone = plan_of([p5])
+  expect second.outcome("p5") == :tracked("svalbard", 1)
+
+  second.retire("svalbard")
+  alone.retire("svalbard")
+  expect second.outcome("p5") == :tracked("tromso", 1)
+  expect alone.outcome("p5") == :tracked("kiruna", 1)
+}
+
+test "a preference respects carried bookings" {
+  first = plan_of([contested("p4", 86_100, 86_700)])
+  expect first.outcome("p4") == :tracked("kiruna", 1)
+
+  p5 = preferring("kiruna", seen_by(["svalbard", "kiruna", "tromso"], "p5", 86_400, 87_000))
+  expect plan_after(first, p5).outcome("p5") == :tracked("svalbard", 1)
+  expect plan_of([p5]).outcome("p5") == :tracked("kiruna", 1)
 }
 
 test "a booking that outlasts the next plan has to be carried into the one after that too" {

@@ -93,6 +93,14 @@ test "two antennas work around a downtime" {
   expect plan.outcome("p3") == :busy
 }
 
+test "the lowest antenna is taken, even if another would fit more" {
+  gear = Equipment { antennas: 2, downtimes: [Downtime { antenna: 2, start: 700, end: 1000 }] }
+  passes = [seen_by(["svalbard"], "p1", 0, 600), seen_by(["svalbard"], "p5", 300, 900)]
+  plan = plan_of(passes, equip(["svalbard"], gear))
+  expect plan.outcome("p1") == :tracked("svalbard", 1)
+  expect plan.outcome("p5") == :busy
+}
+
 test "a standby isn't asked, even when the others are busy" {
   plan = plan_of([
     seen_by(["kiruna", "rooftop"], "p1", 0, 600),
@@ -193,6 +201,35 @@ test "a retired station's pass doesn't displace one of a lower priority" {
   smaller.remove("svalbard")
   afresh = Plan(shared_key(), smaller, passes)
   expect afresh.outcome("p1") == :tracked("kiruna", 1) and afresh.outcome("p2") == :busy
+}
+
+test "the order of retirements matters" {
+  var plan = plan_of([
+    seen_by(["svalbard", "tromso"], "p1", 0, 600),
+    seen_by(["kiruna", "tromso"], "p4", 0, 600),
+  ])
+
+  expect plan.outcome("p1") == :tracked("svalbard", 1)
+  expect plan.outcome("p4") == :tracked("kiruna", 1)
+
+  (first, second, at_tromso, left) =
+    each(("svalbard", "kiruna", "p1", "p4"), ("kiruna", "svalbard", "p4", "p1"))
+
+  plan.retire(first)
+  plan.retire(second)
+  expect plan.outcome(at_tromso) == :tracked("tromso", 1)
+  expect plan.outcome(left) == :busy
+}
+
+test "a plan keeps its own roster" {
+  var roster = four_stations()
+  var plan = Plan(shared_key(), roster, [seen_by(["svalbard", "kiruna", "tromso"], "p1", 0, 600)])
+  expect plan.outcome("p1") == :tracked("svalbard", 1)
+
+  roster.remove("kiruna")
+  plan.retire("svalbard")
+  expect plan.outcome("p1") == :tracked("kiruna", 1)
+  expect roster.weight("svalbard") == 3
 }
 
 test "a retirement moves passes that are over, and a copy from before it still has them" {

@@ -43,6 +43,18 @@ test "a preference takes the winner's place" {
   expect plan.outcome("p4") == :tracked("svalbard", 1)
 }
 
+test "a preference can cost a pass of the same priority" {
+  (p1, p4) = (seen_by(two, "p1", 0, 600), seen_by(["kiruna"], "p4", 300, 900))
+  plain = plan_of([p1, p4])
+  expect plain.outcome("p1") == :tracked("svalbard", 1)
+  expect plain.outcome("p4") == :tracked("kiruna", 1)
+
+  plan = plan_of([preferring("kiruna", p1), p4])
+  expect plan.outcome("p1") == :tracked("kiruna", 1)
+  expect plan.outcome("p4") == :busy
+  expect plan.schedule("svalbard").is_empty()
+}
+
 test "a preference doesn't jump the order" {
   (p1, p4_priority, at_kiruna, at_svalbard) = each(
     (seen_by(two, "p1", 400, 1000), 0, "p4", "p1"),
