@@ -5,14 +5,10 @@
 # the other modules' proofs pass.
 set -eu
 
-copy=$(mktemp -d)
-trap 'rm -rf "$copy"' EXIT
+. test/helpers/copy_package.sh
 if [ -d proofs ]; then cp -R proofs "$copy"; fi
 
-for module in *.stet; do
-  [ "$module" != package.stet ] || continue
-
-  cp ./*.stet "$copy"
+for module in $modules; do
   cat >> "$copy/$module" <<'STET'
 
 pub fn half(n: u8) -> u8 {
@@ -28,4 +24,6 @@ STET
     echo "a tested claim in $module wasn't refused, or another proof failed before it was reached"
     exit 1
   fi
+
+  cp "$module" "$copy/$module"
 done

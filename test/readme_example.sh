@@ -2,10 +2,7 @@
 # Runs README.md's example of one plan after another, and expects what README.md says it prints.
 set -eu
 
-copy=$(mktemp -d)
-trap 'rm -rf "$copy"' EXIT
-cp ./*.stet "$copy"
-mkdir "$copy/caller"
+. test/helpers/copy_package.sh
 
 section=$(sed -n '/^## One plan after another$/,/^## W/p' README.md)
 expected=$(printf '%s\n' "$section" | sed -n 's/.*that prints `\([^`]*\)`.*/\1/p')

@@ -3,10 +3,7 @@
 # what they print. This has them print keys and plans, and expects the key not to show.
 set -eu
 
-copy=$(mktemp -d)
-trap 'rm -rf "$copy"' EXIT
-cp ./*.stet "$copy"
-mkdir "$copy/caller"
+. test/helpers/copy_package.sh
 cd "$copy"
 
 cat > caller/main.stet <<'STET'

@@ -3,10 +3,7 @@
 # tries ways for a caller to give the key away, and expects the compiler to refuse each one.
 set -eu
 
-copy=$(mktemp -d)
-trap 'rm -rf "$copy"' EXIT
-cp ./*.stet "$copy"
-mkdir "$copy/caller"
+. test/helpers/copy_package.sh
 
 # Takes the error that's expected, and a line of the caller's.
 expect_refused() {
