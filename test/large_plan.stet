@@ -8,15 +8,14 @@ const time_limit = 20s
 
 // `day` spreads the passes over 24 hours. In `crowd` they're all at once, so each one tries every
 // antenna in its line. In `backwards` one station takes them all, latest first, between downtimes.
-// The last two are `day` and `crowd` again, with a preferred station for every pass.
-type Shape = day | crowd | backwards | day_preferring | crowd_preferring
+type Shape = day | crowd | backwards
 
 fn name(number: Int) -> Text { "station-{number}" }
 
-fn timed_pass(shape: Shape, number: Int) -> TimedPass {
+fn timed_pass(shape: Shape, has_preference: Bool, number: Int) -> TimedPass {
   (start, priority) = match shape {
-    :day | :day_preferring => (number * 7919 % 86_400, number % 3)
-    :crowd | :crowd_preferring => (0, 0)
+    :day => (number * 7919 % 86_400, number % 3)
+    :crowd => (0, 0)
     :backwards => (number * 1000, number)
   }
 
@@ -26,7 +25,7 @@ fn timed_pass(shape: Shape, number: Int) -> TimedPass {
   })
 
   var pass = TimedPass { id: "25544/{number}", priority, windows }
-  if shape is :day_preferring | :crowd_preferring { pass.preferred = windows[9].station }
+  if has_preference { pass.preferred = windows[9].station }
   pass
 }
 
@@ -78,11 +77,11 @@ fn plan_again_after(
   later = Plan(SharedKey([7; 16]), roster, passes, carried)
   elapsed = Clock.monotonic() - start
   if elapsed > time_limit { panic("planning after another plan took too long") }
-  Console.print("{shape.name}: carried over in {carrying}, and planned again in {elapsed}")
+  Console.print("  carried over in {carrying}, and planned again in {elapsed}")
 
   for pass in passes {
     outcome = later.outcome(pass.id)
-    if (outcome == :busy) != (shape is :crowd | :crowd_preferring) {
+    if (outcome == :busy) != (shape == :crowd) {
       panic("the wrong passes are tracked after another plan")
     }
 
@@ -92,34 +91,37 @@ fn plan_again_after(
   }
 }
 
-fn main() {
-  for shape in Shape.all {
-    var roster = Roster(), equipment = Map<Text, Equipment>()
-    for station in 0..stations {
-      is_heavy = shape == :backwards and station == 0
-      roster.add(name(station), if is_heavy { u64.max_value() } else { u64(1 + station % 5) })
-      equipment[name(station)] = equipment_of(shape, station)
-    }
-
-    passes = List.filled_by(pass_count, number => timed_pass(shape, number))
-    start = Clock.monotonic()
-    var plan = Plan(SharedKey([7; 16]), roster, passes, equipment)
-    elapsed = Clock.monotonic() - start
-    if elapsed > time_limit { panic("planning took too long") }
-
-    before = count_tracked(plan, 0)
-    plan_again_after(plan, shape, roster, passes, equipment)
-    plan.retire(name(0))
-    after = count_tracked(plan, 1)
-    Console.print(
-      "{shape.name}: planned in {elapsed}, {before} tracked, {after} after a retirement"
-    )
-    expected = if shape is :crowd | :crowd_preferring {
-      (stations * 64, (stations - 1) * 64)
-    } else {
-      (pass_count, pass_count)
-    }
-
-    if (before, after) != expected { panic("the wrong number of passes is tracked") }
+fn plan_and_check(shape: Shape, has_preferences: Bool) {
+  Console.print("{shape.name}, {if has_preferences { "with" } else { "without" }} preferences:")
+  var roster = Roster(), equipment = Map<Text, Equipment>()
+  for station in 0..stations {
+    is_heavy = shape == :backwards and station == 0
+    roster.add(name(station), if is_heavy { u64.max_value() } else { u64(1 + station % 5) })
+    equipment[name(station)] = equipment_of(shape, station)
   }
+
+  passes = List.filled_by(pass_count, number => timed_pass(shape, has_preferences, number))
+  start = Clock.monotonic()
+  var plan = Plan(SharedKey([7; 16]), roster, passes, equipment)
+  elapsed = Clock.monotonic() - start
+  if elapsed > time_limit { panic("planning took too long") }
+  Console.print("  planned in {elapsed}")
+
+  before = count_tracked(plan, 0)
+  plan_again_after(plan, shape, roster, passes, equipment)
+  plan.retire(name(0))
+  after = count_tracked(plan, 1)
+  Console.print("  {before} tracked, {after} after a retirement")
+  expected = if shape == :crowd {
+    (stations * 64, (stations - 1) * 64)
+  } else {
+    (pass_count, pass_count)
+  }
+
+  if (before, after) != expected { panic("the wrong number of passes is tracked") }
+}
+
+fn main() {
+  for shape in Shape.all { plan_and_check(shape, has_preferences: false) }
+  for shape in [Shape.day, Shape.crowd] { plan_and_check(shape, has_preferences: true) }
 }
