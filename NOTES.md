@@ -1,7 +1,7 @@
 # Notes
 
 ## Open questions about the spec
-None.
+- May callers lose the ability to give `Roster`, `Pass` and `RosterError` traits of their own, as in `Roster is Labeled { … }`? Stet doesn't allow that through an alias, and callers' source has to keep compiling, so roster.stet is a part of the public module, and the code for plans still imports that module to name them. If they may, roster.stet can be a module of its own, which ends the cycle of imports.
 
 ## Rules that must always hold
 In the lottery and in plans:

@@ -2,8 +2,9 @@
 // its proofs, which proved.stet uses.
 import ./asking { earliest_start, goes_before, is_in_line, stands_above }
 import ./ledger { Ledger }
-import ./pass_lottery { Equipment, Plan, Roster, TimedPass, Window }
-import ./plan_input { are_valid_passes, are_valid_windows }
+import ./pass_lottery { Roster }
+import ./plan { Plan }
+import ./plan_input { Equipment, TimedPass, Window, are_valid_windows }
 import ./plan_steps {
   Decision, Federation, Sweep, gear_of, lowest_antenna, offered, offered_to_preferred, planned,
   swept, takes,

@@ -1,7 +1,7 @@
 // Which stations are asked to take a pass, and the order in which passes are offered.
-import ./pass_lottery { Pass, Roster, SharedKey }
+import ./pass_lottery { Pass, Roster }
 import ./plan_input { TimedPass, Window, are_valid_passes, are_valid_windows }
-import ./shared_key { PassKey }
+import ./shared_key { PassKey, SharedKey }
 import ./ticket { Ticket, draw, ranks_before }
 
 // Returns the window of each station in the pass's line, with the lottery winner's first.

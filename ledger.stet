@@ -1,6 +1,6 @@
 // What a plan has decided so far, and the two sweeps that add to it.
 import ./asking { is_in_line, line_of }
-import ./pass_lottery { Roster, SharedKey }
+import ./pass_lottery { Roster }
 import ./plan_input {
   Equipment, PlanError, TimedPass, Window, are_valid_passes, are_valid_windows, is_valid_gear,
 }
@@ -8,6 +8,7 @@ import ./plan_steps {
   Decision, Federation, is_free, lowest_antenna, offer_follows_line, offered, offered_to_preferred,
   swept, without_station,
 }
+import ./shared_key { SharedKey }
 import ./station { Booking, Station, has_room, is_full }
 
 // A tracked pass has a station and an antenna. An unseen one had nobody in its line.

@@ -3,12 +3,13 @@
 // Stations don't upgrade together, so the plan for a given input must never change.
 import ./asking { goes_before, in_order }
 import ./ledger { Ledger, Outcome }
-import ./pass_lottery { Roster, SharedKey }
+import ./pass_lottery { Roster }
 import ./plan_input {
   Equipment, PlanError, TimedPass, are_valid_passes, check_equipment, check_passes,
   is_valid_equipment, is_valid_gear,
 }
 import ./plan_steps { Federation, planned, swept, without_station }
+import ./shared_key { SharedKey }
 import ./station { Booking }
 
 // The passes stay in their original order, though a retirement may change their earliest starts.

@@ -4,8 +4,9 @@
 // against it fails, mend the code.
 import ./asking { is_in_line, is_line, stands_above }
 import ./ledger { Outcome }
-import ./pass_lottery { Roster, SharedKey }
+import ./pass_lottery { Roster }
 import ./plan_input { Equipment, TimedPass, Window }
+import ./shared_key { SharedKey }
 
 pub data Federation { key: SharedKey, roster: Roster, equipment: Map<Text, Equipment> }
 
