@@ -182,8 +182,8 @@ No call panics or runs forever. A program that says `must not panic` can use any
 Every module is under Stet's `must be proved`, so a release is refused if one of these proofs is replaced by a test. test/must_be_proved.sh checks that.
 
 Where the proofs stop:
-- They compare the code with a copy of the published steps in Stet, and not with this page. The lottery's steps are in published.stet, and a plan's are in plan_steps.stet and at the end of asking.stet.
-- They don't see an older version's code. Its sweeps are written out in preference.stet, which shares today's rules for lines, room and order. So only tests would catch a change to those rules.
+- They compare the code with a copy of the published steps in Stet, and not with this page. The lottery's steps are in published/lottery_steps.stet, and a plan's are in published/plan_steps.stet.
+- They don't see an older version's code. Its sweeps are written out in published/steps_before_preferences.stet, which shares today's rules for lines, room and order. So only tests would catch a change to those rules.
 - The values in the lottery's table of logarithms, `T`, aren't proved. A test checks each of the 1,025.
 - They rely on Stet's standard library, whose SipHash, hex decoding, sorting and 128-bit products are proved separately, and on there being enough memory.
 - They assume that stations were given the same inputs, which the package doesn't check.

@@ -1,6 +1,7 @@
 // Which stations are asked to take a pass, and the order in which passes are offered.
 import ./pass_lottery { Pass, Roster }
 import ./plan_input { TimedPass, Window, are_valid_passes, are_valid_windows }
+import ./published/plan_steps { first_start, goes_before, is_in_line, stands_above }
 import ./shared_key { PassKey, SharedKey }
 import ./ticket { Ticket, draw, ranks_before }
 
@@ -64,14 +65,8 @@ pub fn in_order(roster: Roster, passes: [TimedPass]) -> List<TimedPass> {
 }
 
 // A pass that no listed station can see takes no antenna, so it doesn't matter where that comes.
-pub fn earliest_start(roster: Roster, pass: TimedPass) -> u64 {
-  claim every window in pass.windows {
-    roster.weight(window.station) is none or result <= window.start
-  }
-
-  claim result == u64.max_value() or any window in pass.windows {
-    roster.weight(window.station) is not none and result == window.start
-  }
+fn earliest_start(roster: Roster, pass: TimedPass) -> u64 {
+  claim result == first_start(roster, pass)
 
   var earliest = u64.max_value()
   for window in pass.windows {
@@ -81,6 +76,7 @@ pub fn earliest_start(roster: Roster, pass: TimedPass) -> u64 {
   earliest
 }
 
+// Whether these are the windows of just the stations in the pass's line, in order.
 pub spec fn is_line(key: SharedKey, roster: Roster, pass: TimedPass, line: [Window]) -> Bool {
   (every window in line {
     pass.windows.has(window) and is_in_line(roster, pass, window)
@@ -93,28 +89,4 @@ pub spec fn is_line(key: SharedKey, roster: Roster, pass: TimedPass, line: [Wind
         stands_above(key, roster, pass.id, line[i].station, line[j].station)
       }
     }
-}
-
-// Whether the station with this window is in the pass's line.
-pub spec fn is_in_line(roster: Roster, pass: TimedPass, window: Window) -> Bool {
-  weight = roster.weight(window.station) else return false
-  weight > 0 or every other in pass.windows { (roster.weight(other.station) else 0) == 0 }
-}
-
-// Whether station `a` is above `b` in the lottery's standings for a pass.
-pub spec fn stands_above(key: SharedKey, roster: Roster, pass_id: Str, a: Str, b: Str) -> Bool {
-  opaque
-
-  pass_key = PassKey(key, pass_id)
-  ranks_before(
-    draw(pass_key, a, roster.weight(a) else 0),
-    draw(pass_key, b, roster.weight(b) else 0),
-  )
-}
-
-pub spec fn goes_before(roster: Roster, a: TimedPass, b: TimedPass) -> Bool {
-  if a.priority != b.priority { return a.priority > b.priority }
-  (a_start, b_start) = (earliest_start(roster, a), earliest_start(roster, b))
-  if a_start != b_start { return a_start < b_start }
-  a.id < b.id
 }

@@ -1,18 +1,17 @@
 // What a plan has decided so far, and the two sweeps that add to it.
-import ./asking { is_in_line, line_of }
+import ./asking { line_of }
+import ./lemmas/offers { offer_follows_line }
+import ./outcome { Outcome }
 import ./pass_lottery { Roster }
 import ./plan_input {
   Equipment, PlanError, TimedPass, Window, are_valid_passes, are_valid_windows, is_valid_gear,
 }
-import ./plan_steps {
-  Decision, Federation, is_free, lowest_antenna, offer_follows_line, offered, offered_to_preferred,
-  swept, without_station,
+import ./published/plan_steps {
+  Decision, Federation, is_free, is_in_line, lowest_antenna, offered, offered_to_preferred, swept,
+  without_station,
 }
 import ./shared_key { SharedKey }
 import ./station { Booking, Station, has_room, is_full }
-
-// A tracked pass has a station and an antenna. An unseen one had nobody in its line.
-pub type Outcome = tracked(Text, Int) | unseen | busy
 
 // A pass has no outcome while it's waiting to be offered.
 pub type Ledger {

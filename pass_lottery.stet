@@ -3,7 +3,7 @@
 //
 // This file only lists the public names. The code of each file below rests only on those before it:
 // - the lottery: shared_key, delay, ticket, roster
-// - plans: plan_input, timeline, station, asking, ledger, plan
+// - plans: plan_input, outcome, timeline, station, asking, ledger, plan
 
 pub module
 
@@ -12,7 +12,7 @@ must not panic
 must terminate
 
 import ./delay
-import ./ledger
+import ./outcome
 import ./plan
 import ./plan_input
 import ./shared_key
@@ -29,7 +29,7 @@ pub type Ticket = ticket.Ticket
 pub type Delay = delay.Delay
 
 pub type Plan = plan.Plan
-pub type Outcome = ledger.Outcome
+pub type Outcome = outcome.Outcome
 pub type Booking = station.Booking
 pub type TimedPass = plan_input.TimedPass
 pub type Window = plan_input.Window

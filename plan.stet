@@ -1,14 +1,15 @@
 // Plans passes around busy antennas, as README.md's "How a plan is made" says.
 //
 // Stations don't upgrade together, so the plan for a given input must never change.
-import ./asking { goes_before, in_order }
-import ./ledger { Ledger, Outcome }
+import ./asking { in_order }
+import ./ledger { Ledger }
+import ./outcome { Outcome }
 import ./pass_lottery { Roster }
 import ./plan_input {
   Equipment, PlanError, TimedPass, are_valid_passes, check_equipment, check_passes,
   is_valid_equipment, is_valid_gear,
 }
-import ./plan_steps { Federation, planned, swept, without_station }
+import ./published/plan_steps { Federation, goes_before, planned, swept, without_station }
 import ./shared_key { SharedKey }
 import ./station { Booking }
 

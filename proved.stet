@@ -4,12 +4,12 @@
 // The line in pass_lottery.stet only covers what that file imports, which leaves out this one.
 must be proved
 
-import ./agreement { alike_order, alike_passes, are_in_step, same_federation, same_passes }
-import ./asking { is_in_line }
+import ./lemmas/agreement { alike_order, alike_passes, are_in_step, same_federation, same_passes }
+import ./lemmas/preferences
 import ./pass_lottery { Booking, Equipment, Pass, Plan, Roster, SharedKey, TimedPass }
-import ./plan_steps { Federation, without_station }
-import ./preference { planned_as_before, swept_as_before }
-import ./published
+import ./published/lottery_steps
+import ./published/plan_steps { Federation, is_in_line, without_station }
+import ./published/steps_before_preferences { planned_as_before, swept_as_before }
 import ./shared_key { PassKey }
 import ./station { is_full }
 import ./ticket { draw, weight_only_helps }
@@ -93,8 +93,8 @@ pub fn set_weight_moves_only_its_passes(
 pub proof fn tickets_are_as_published(key: [u8; 16], pass_id: Str, station: Str, weight: u64) {
   spec entry = draw(PassKey(SharedKey(key), pass_id), station, weight)
 
-  claim entry.score == published.score(key, pass_id, station)
-  claim entry.delay == published.delay(entry.score)
+  claim entry.score == lottery_steps.score(key, pass_id, station)
+  claim entry.delay == lottery_steps.delay(entry.score)
 }
 
 // So is a pass's winner. Only one station can beat all the others, so this leaves no choice.
@@ -104,7 +104,8 @@ pub proof fn winner_is_as_published(key: [u8; 16], roster: Roster, pass: Pass, r
   claim if roster.weight(rival) is some(rival_weight) {
     roster.winner(SharedKey(key), pass) is some(winner)
       and roster.weight(winner) is some(weight)
-      and (winner == rival or published.beats(key, pass.id, winner, weight, rival, rival_weight))
+      and (winner == rival
+        or lottery_steps.beats(key, pass.id, winner, weight, rival, rival_weight))
   }
 
   winner = roster.winner(SharedKey(key), pass) else return
@@ -379,7 +380,7 @@ pub proof fn plans_are_as_before(federation: Federation, passes: [TimedPass]) {
   }
 
   if Plan(federation.key, federation.roster, passes, federation.equipment) returns plan {
-    preference.priorities_are_as_before(federation, plan.passes)
+    preferences.priorities_are_as_before(federation, plan.passes)
   }
 }
 
@@ -392,7 +393,7 @@ pub fn retirements_are_as_before(edit plan: Plan, station: Str) {
   }
 
   plan.retire(station)
-  proof preference.sweeps_are_as_before(plan.ledger.federation(), kept, plan.passes, :lines)
+  proof preferences.sweeps_are_as_before(plan.ledger.federation(), kept, plan.passes, :lines)
 }
 
 // Changing any preferences gets no plan refused and moves no pass in the order. Nor does it change
@@ -425,7 +426,7 @@ pub proof fn preferences_spare_higher_priorities(
     prove alike_passes(plan.passes, other.passes)
     agreement.orders_agree(roster, roster, plan.passes, other.passes)
     if is_higher and plan.passes.find(pass) is some(at) {
-      preference.higher_priorities_agree(federation, plan.passes, other.passes, at)
+      preferences.higher_priorities_agree(federation, plan.passes, other.passes, at)
     }
   }
 }

@@ -1,13 +1,12 @@
-// Shows that the steps of a plan don't depend on how anything is listed. This file is only here for
-// its proofs, which proved.stet uses.
-import ./asking { earliest_start, goes_before, is_in_line, stands_above }
-import ./ledger { Ledger }
-import ./pass_lottery { Roster }
-import ./plan { Plan }
-import ./plan_input { Equipment, TimedPass, Window, are_valid_windows }
-import ./plan_steps {
-  Decision, Federation, Sweep, gear_of, lowest_antenna, offered, offered_to_preferred, planned,
-  swept, takes,
+// Shows that the steps of a plan don't depend on how anything is listed. This file only holds
+// proofs and their terms, which are free to change.
+import ../ledger { Ledger }
+import ../pass_lottery { Roster }
+import ../plan { Plan }
+import ../plan_input { Equipment, TimedPass, Window, are_valid_windows }
+import ../published/plan_steps {
+  Decision, Federation, Sweep, first_start, gear_of, goes_before, is_in_line, lowest_antenna,
+  offered, offered_to_preferred, planned, stands_above, swept, takes,
 }
 
 pub spec fn same_items<T: Exact>(a: [T], b: [T]) -> Bool {
@@ -96,10 +95,17 @@ pub proof fn orders_agree(
   (our_last, their_last) = (ours[ours.size - 1], theirs[theirs.size - 1])
   prove every b in theirs {
     if are_alike(our_last, b) {
-      earliest_start(our_roster, our_last) == earliest_start(their_roster, b)
+      first_start(our_roster, our_last) == first_start(their_roster, b)
     }
   }
 
+  prove every a in ours {
+    if are_alike(a, their_last) {
+      first_start(our_roster, a) == first_start(their_roster, their_last)
+    }
+  }
+
+  prove are_alike(our_last, their_last)
   orders_agree(our_roster, their_roster, ours[..ours.size - 1], theirs[..theirs.size - 1])
 }
 

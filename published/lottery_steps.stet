@@ -1,10 +1,10 @@
-// README.md's "How a winner is picked", written out so that proved.stet can hold the package to it.
+// README.md's "How a winner is picked", written out so that the proofs can hold the package to it.
 //
-// Stations don't upgrade together, so what this file says must never change. If a proof against it
-// fails, mend the code. The two share only SipHash and the table of logarithms, whose every entry
-// is tested. Keep it that way, or one slip would change both.
+// FROZEN: Stations don't upgrade together, so what this file says of an input must never change. If
+// a proof against it fails, mend the code. The two share only SipHash and the table of logarithms,
+// whose every entry is tested. Keep it that way, or one slip would change both.
 import siphash
-import ./delay { knots }
+import ../delay { knots }
 
 pub spec fn score(key: [u8; 16], pass_id: Str, station: Str) -> u64 {
   a = sip(key, pass_id)

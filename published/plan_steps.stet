@@ -1,12 +1,13 @@
 // README.md's "How a plan is made", written out so that the proofs can hold the package to it.
 //
-// Stations don't upgrade together, so what this file says of an input must never change. If a proof
-// against it fails, mend the code.
-import ./asking { is_in_line, is_line, stands_above }
-import ./ledger { Outcome }
-import ./pass_lottery { Roster }
-import ./plan_input { Equipment, TimedPass, Window }
-import ./shared_key { SharedKey }
+// FROZEN: Stations don't upgrade together, so what this file says of an input must never change. If
+// a proof against it fails, mend the code. It takes tickets from the lottery's code, which is held
+// to lottery_steps.stet, and runs none of the code for plans.
+import ../outcome { Outcome }
+import ../pass_lottery { Roster }
+import ../plan_input { Equipment, TimedPass, Window }
+import ../shared_key { PassKey, SharedKey }
+import ../ticket { draw, ranks_before }
 
 pub data Federation { key: SharedKey, roster: Roster, equipment: Map<Text, Equipment> }
 
@@ -14,6 +15,46 @@ pub data Federation { key: SharedKey, roster: Roster, equipment: Map<Text, Equip
 pub data Decision { pass_id: Text, outcome: Outcome, start: u64, end: u64 }
 
 pub type Sweep = winners | lines
+
+// Whether the station with this window is in the pass's line.
+pub spec fn is_in_line(roster: Roster, pass: TimedPass, window: Window) -> Bool {
+  weight = roster.weight(window.station) else return false
+  weight > 0 or every other in pass.windows { (roster.weight(other.station) else 0) == 0 }
+}
+
+// Whether station `a` is above `b` in the lottery's standings for a pass.
+pub spec fn stands_above(key: SharedKey, roster: Roster, pass_id: Str, a: Str, b: Str) -> Bool {
+  opaque
+
+  pass_key = PassKey(key, pass_id)
+  ranks_before(
+    draw(pass_key, a, roster.weight(a) else 0),
+    draw(pass_key, b, roster.weight(b) else 0),
+  )
+}
+
+pub spec fn goes_before(roster: Roster, a: TimedPass, b: TimedPass) -> Bool {
+  if a.priority != b.priority { return a.priority > b.priority }
+  (a_start, b_start) = (first_start(roster, a), first_start(roster, b))
+  if a_start != b_start { return a_start < b_start }
+  a.id < b.id
+}
+
+// The earliest start at any station on the roster, or the largest u64 if none has a window.
+pub spec fn first_start(roster: Roster, pass: TimedPass) -> u64 {
+  opaque
+
+  claim every window in pass.windows {
+    roster.weight(window.station) is none or result <= window.start
+  }
+
+  claim result == u64.max_value() or any window in pass.windows {
+    roster.weight(window.station) is not none and result == window.start
+  }
+
+  listed = pass.windows.filter(window => roster.weight(window.station) is not none)
+  listed.map(window => window.start).min() else u64.max_value()
+}
 
 // The decisions for passes that are already in order.
 pub spec fn planned(federation: Federation, passes: [TimedPass]) -> [Decision] {
@@ -135,60 +176,4 @@ pub spec fn is_free(
 
 pub spec fn gear_of(federation: Federation, station: Str) -> Equipment {
   federation.equipment.get(station) else Equipment {}
-}
-
-// Asking each station in line in turn is the same as looking for the one that takes the pass.
-pub proof fn offer_follows_line(
-  federation: Federation,
-  made: [Decision],
-  pass: TimedPass,
-  sweep: Sweep,
-  line: [Window],
-  at: Size,
-) {
-  require is_line(federation.key, federation.roster, pass, line), at <= line.size
-  require every decision in made { decision.pass_id != pass.id }
-  require every asked in line[..at] { lowest_antenna(federation, made, asked) == 0 }
-
-  spec after = offered(federation, made, pass, sweep)
-
-  claim if at < line.size
-      and lowest_antenna(federation, made, line[at]) > 0
-      and (sweep == :lines or at == 0) {
-    after
-      == made + [
-        Decision {
-          pass_id: pass.id,
-          outcome: :tracked(line[at].station, lowest_antenna(federation, made, line[at])),
-          start: line[at].start,
-          end: line[at].end,
-        },
-      ]
-  }
-
-  claim if sweep == :winners and (at > 0 or line.size == 0) { after == made }
-  claim if sweep == :lines and at == line.size {
-    after
-      == made + [
-        Decision {
-          pass_id: pass.id,
-          outcome: if at > 0 { :busy } else { :unseen },
-          start: 0,
-          end: 0,
-        },
-      ]
-  }
-
-  prove every j in 0..line.size {
-    every i in 0..j {
-      not stands_above(federation.key, federation.roster, pass.id, line[j].station, line[i].station)
-    }
-  }
-
-  prove every j in 0..line.size {
-    takes(federation, made, pass, sweep, line[j])
-      == (lowest_antenna(federation, made, line[j]) > 0 and every i in 0..j {
-        sweep == :lines and lowest_antenna(federation, made, line[i]) == 0
-      })
-  }
 }
