@@ -1,7 +1,7 @@
 // Which stations are asked to take a pass, and the order in which passes are offered.
 import ./pass_lottery { Pass, Roster }
 import ./plan_input { TimedPass, Window, are_valid_passes, are_valid_windows }
-import ./published/plan_steps { first_start, goes_before, is_in_line, stands_above }
+import ./published/plan_steps { first_start, is_in_line, is_ordered, stands_above }
 import ./shared_key { PassKey, SharedKey }
 import ./ticket { Ticket, draw, ranks_before }
 
@@ -56,9 +56,7 @@ fn windows_for(tickets: [Ticket], windows: [Window]) -> List<Window> {
 pub fn in_order(roster: Roster, passes: [TimedPass]) -> List<TimedPass> {
   proved require are_valid_passes(passes)
   claim is_permutation(result, passes) and are_valid_passes(result)
-  claim every j in 0..result.size {
-    every i in 0..j { goes_before(roster, result[i], result[j]) }
-  }
+  claim is_ordered(roster, result)
 
   // `~` reverses the order of Ints, and unlike `-` it can't overflow.
   passes.sorted_by(pass => (~pass.priority, earliest_start(roster, pass), pass.id[..]))

@@ -7,8 +7,8 @@ import ./plan_input {
   Equipment, PlanError, TimedPass, Window, are_valid_passes, are_valid_windows, is_valid_gear,
 }
 import ./published/plan_steps {
-  Decision, Federation, is_free, is_in_line, lowest_antenna, offered, offered_to_preferred, swept,
-  without_station,
+  Decision, Federation, gear_of, is_free, is_in_line, lowest_antenna, offered, offered_to_preferred,
+  swept, tracked, untracked, without_station,
 }
 import ./shared_key { SharedKey }
 import ./station { Booking, Station, has_room, is_full }
@@ -199,9 +199,8 @@ fn Ledger.offer_down_line(edit self, pass: TimedPass) {
   }
 
   proof offer_follows_line(@federation(), @decisions, pass, :lines, line, line.size)
-  outcome: Outcome = if line.is_empty() { :unseen } else { :busy }
-  @decisions = proof_only(@decisions + [Decision { pass_id: pass.id, outcome, start: 0, end: 0 }])
-  @outcomes[pass.id] = outcome
+  @decisions = proof_only(@decisions + [untracked(pass.id, is_seen: line.size > 0)])
+  @outcomes[pass.id] = if line.is_empty() { :unseen } else { :busy }
 }
 
 // Returns whether the window's station had room, and so took the pass.
@@ -223,18 +222,7 @@ fn Ledger.offer(edit self, pass_id: Str, window: Window) -> Bool {
   spec lowest = lowest_antenna((old self).federation(), old @decisions, window)
   claim result == (lowest > 0)
   claim @decisions
-    == if result {
-      old @decisions + [
-        Decision {
-          pass_id,
-          outcome: :tracked(window.station, lowest),
-          start: window.start,
-          end: window.end,
-        },
-      ]
-    } else {
-      old @decisions
-    }
+    == if result { old @decisions + [tracked(pass_id, window, lowest)] } else { old @decisions }
 
   prove every antenna in 1..=@stations[window.station].gear.antennas {
     is_free(@federation(), @decisions, window, antenna) == has_room(
@@ -246,10 +234,8 @@ fn Ledger.offer(edit self, pass_id: Str, window: Window) -> Bool {
   }
 
   antenna = @stations[window.station].book(pass_id, window) else return false
-  outcome = Outcome.tracked(window.station, antenna)
-  @decisions =
-    proof_only(@decisions + [Decision { pass_id, outcome, start: window.start, end: window.end }])
-  @outcomes[pass_id] = outcome
+  @decisions = proof_only(@decisions + [tracked(pass_id, window, antenna)])
+  @outcomes[pass_id] = :tracked(window.station, antenna)
   true
 }
 
@@ -258,7 +244,7 @@ pub spec fn Ledger.federation(self) -> Federation {
 }
 
 pub spec fn Ledger.is_equipped_with(self, equipment: Map<Text, Equipment>) -> Bool {
-  every name, station in @stations { station.gear == (equipment.get(name) else Equipment {}) }
+  every name, station in @stations { station.gear == gear_of(equipment, name) }
 }
 
 pub spec fn Ledger.is_at(self, pass_id: Str, station: Str) -> Bool {

@@ -9,7 +9,7 @@ import ./plan_input {
   Equipment, PlanError, TimedPass, are_valid_passes, check_equipment, check_passes,
   is_valid_equipment, is_valid_gear,
 }
-import ./published/plan_steps { Federation, goes_before, planned, swept, without_station }
+import ./published/plan_steps { Federation, gear_of, is_ordered, planned, swept, without_station }
 import ./shared_key { SharedKey }
 import ./station { Booking }
 
@@ -30,12 +30,14 @@ pub fn Plan.new(
   passes: [TimedPass],
   equipment: Map<Text, Equipment> = Map(),
 ) -> Plan fails PlanError {
+  // `must not panic` and `must terminate` say this too, but a proof about two plans needs it here.
+  claim never panics
+  claim terminates
+
   claim succeeds == (are_valid_passes(passes) and is_valid_equipment(roster, equipment))
   claim if succeeds {
     is_permutation(result.passes, passes)
-      and (every j in 0..passes.size {
-        every i in 0..j { goes_before(roster, result.passes[i], result.passes[j]) }
-      })
+      and is_ordered(roster, result.passes)
       and identical(result.ledger.federation(), Federation { key, roster, equipment })
       and result.ledger.decisions == planned(result.ledger.federation(), result.passes)
   }
@@ -145,7 +147,7 @@ pub fn Plan.carry_over(
   claim is_valid_equipment(roster, result) == is_valid_equipment(roster, equipment)
   claim every name: Text {
     if roster.weight(name) is not none and @ledger.stations.get(name) is some(station) {
-      station.is_carried_over(gear_in(equipment, name), gear_in(result, name))
+      station.is_carried_over(gear_of(equipment, name), gear_of(result, name))
     } else {
       result.get(name) == equipment.get(name)
     }
@@ -158,8 +160,8 @@ pub fn Plan.carry_over(
           and not _rest.has(other)
           and @ledger.stations.get(other) is some(done) {
         carried.get(other) is some(gear)
-          and done.is_carried_over(gear_in(equipment, other), gear)
-          and is_valid_gear(gear) == is_valid_gear(gear_in(equipment, other))
+          and done.is_carried_over(gear_of(equipment, other), gear)
+          and is_valid_gear(gear) == is_valid_gear(gear_of(equipment, other))
       } else {
         carried.get(other) == equipment.get(other)
       }
@@ -170,8 +172,4 @@ pub fn Plan.carry_over(
   }
 
   carried
-}
-
-spec fn gear_in(equipment: Map<Text, Equipment>, station: Str) -> Equipment {
-  equipment.get(station) else Equipment {}
 }

@@ -1,4 +1,7 @@
 // What a plan is given, and what it refuses. Times and turnarounds are whole seconds.
+//
+// Throughout the package, `gear` is one station's Equipment, and `equipment` is everyone's, in a
+// Map from each station's name to its gear.
 import ./pass_lottery { Roster }
 
 // When one station can see a pass.
@@ -11,7 +14,8 @@ pub data TimedPass { id: Text, priority: Int = 0, windows: List<Window>, preferr
 // A downtime is over on the second that it ends.
 pub data Downtime { antenna: Int, start: u64, end: u64 }
 
-// Antennas are numbered from 1. After a pass, its antenna stays occupied for the turnaround.
+// One station's gear. Antennas are numbered from 1. After a pass, its antenna stays occupied for
+// the turnaround.
 pub data Equipment { antennas: Int = 1, turnaround: u64 = 0, downtimes: List<Downtime> = [] }
 
 const max_antennas = 64

@@ -8,7 +8,7 @@ import ./lemmas/agreement { alike_order, alike_passes, are_in_step, same_federat
 import ./lemmas/preferences
 import ./pass_lottery { Booking, Equipment, Pass, Plan, Roster, SharedKey, TimedPass }
 import ./published/lottery_steps
-import ./published/plan_steps { Federation, is_in_line, without_station }
+import ./published/plan_steps { Federation, gear_of, is_in_line, without_station }
 import ./published/steps_before_preferences { planned_as_before, swept_as_before }
 import ./shared_key { PassKey }
 import ./station { is_full }
@@ -249,11 +249,7 @@ pub proof fn no_pass_is_dropped_needlessly(
   claim if Plan(key, roster, passes, equipment) returns plan {
     plan.outcome(pass.id) is :tracked(_, _) or every window in pass.windows {
       if is_in_line(roster, pass, window) {
-        is_full(
-          equipment.get(window.station) else Equipment {},
-          plan.schedule(window.station),
-          window,
-        )
+        is_full(gear_of(equipment, window.station), plan.schedule(window.station), window)
       }
     }
   }
@@ -262,7 +258,7 @@ pub proof fn no_pass_is_dropped_needlessly(
   if Plan(key, roster, passes, equipment) returns plan {
     prove plan.ledger.is_settled(pass)
     prove every name, listed in plan.ledger.stations {
-      listed.gear == (equipment.get(name) else Equipment {})
+      listed.gear == gear_of(equipment, name)
         and if plan.schedule(name) returns schedule {
           every booking in listed.bookings { schedule.has(booking) }
         }

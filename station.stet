@@ -1,4 +1,4 @@
-// One station's antennas, and the passes that are booked on them.
+// One station's antennas, and the passes that are booked on them. Its `gear` is its own Equipment.
 import ./plan_input { Downtime, Equipment, Window, is_valid_gear }
 import ./timeline { Span, Timeline }
 
@@ -64,7 +64,7 @@ pub fn Station.schedule(self) -> List<Booking> {
   @bookings.sorted_by(booking => (booking.start, booking.antenna))
 }
 
-// Returns the station's next equipment, with a downtime for each booking on an antenna that it has.
+// Returns the station's next gear, with a downtime for each booking on an antenna that it has.
 pub fn Station.carry_over(self, next: Equipment) -> Equipment {
   claim @is_carried_over(next, result)
   claim is_valid_gear(result) == is_valid_gear(next)
@@ -121,7 +121,7 @@ pub spec fn is_safe(gear: Equipment, bookings: [Booking]) -> Bool {
   }
 }
 
-// Whether it has the same equipment as it had earlier, and has lost no booking.
+// Whether it has the same gear as it had earlier, and has lost no booking.
 pub spec fn Station.extends(self, earlier: Station) -> Bool {
   @gear == earlier.gear and every booking in earlier.bookings { @bookings.has(booking) }
 }

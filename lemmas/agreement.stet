@@ -5,7 +5,7 @@ import ../pass_lottery { Roster }
 import ../plan { Plan }
 import ../plan_input { Equipment, TimedPass, Window, are_valid_windows }
 import ../published/plan_steps {
-  Decision, Federation, Sweep, first_start, gear_of, goes_before, is_in_line, lowest_antenna,
+  Decision, Federation, Sweep, first_start, gear_of, is_in_line, is_ordered, lowest_antenna,
   offered, offered_to_preferred, planned, stands_above, swept, takes,
 }
 
@@ -22,9 +22,9 @@ spec fn same_roster(a: Roster, b: Roster) -> Bool {
 }
 
 pub spec fn same_federation(a: Federation, b: Federation) -> Bool {
-  identical(a.key, b.key)
-    and same_roster(a.roster, b.roster)
-    and every name: Text { same_gear(gear_of(a, name), gear_of(b, name)) }
+  identical(a.key, b.key) and same_roster(a.roster, b.roster) and every name: Text {
+    same_gear(gear_of(a.equipment, name), gear_of(b.equipment, name))
+  }
 }
 
 // Whether two passes are the same, apart from any preferences.
@@ -67,12 +67,6 @@ pub spec fn are_in_step(ours: Plan, theirs: Plan) -> Bool {
   same_federation(ours.ledger.federation(), theirs.ledger.federation())
     and same_order(ours.passes, theirs.passes)
     and ours.ledger.decisions == theirs.ledger.decisions
-}
-
-spec fn is_ordered(roster: Roster, passes: [TimedPass]) -> Bool {
-  every j in 0..passes.size {
-    every i in 0..j { goes_before(roster, passes[i], passes[j]) }
-  }
 }
 
 // Preferences play no part in the order.

@@ -3,7 +3,7 @@
 import ../asking { is_line }
 import ../plan_input { TimedPass, Window }
 import ../published/plan_steps {
-  Decision, Federation, Sweep, lowest_antenna, offered, stands_above, takes,
+  Decision, Federation, Sweep, lowest_antenna, offered, stands_above, takes, tracked, untracked,
 }
 
 // Asking each station in line in turn is the same as looking for the one that takes the pass.
@@ -24,28 +24,12 @@ pub proof fn offer_follows_line(
   claim if at < line.size
       and lowest_antenna(federation, made, line[at]) > 0
       and (sweep == :lines or at == 0) {
-    after
-      == made + [
-        Decision {
-          pass_id: pass.id,
-          outcome: :tracked(line[at].station, lowest_antenna(federation, made, line[at])),
-          start: line[at].start,
-          end: line[at].end,
-        },
-      ]
+    after == made + [tracked(pass.id, line[at], lowest_antenna(federation, made, line[at]))]
   }
 
   claim if sweep == :winners and (at > 0 or line.size == 0) { after == made }
   claim if sweep == :lines and at == line.size {
-    after
-      == made + [
-        Decision {
-          pass_id: pass.id,
-          outcome: if at > 0 { :busy } else { :unseen },
-          start: 0,
-          end: 0,
-        },
-      ]
+    after == made + [untracked(pass.id, is_seen: at > 0)]
   }
 
   prove every j in 0..line.size {

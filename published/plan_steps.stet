@@ -16,6 +16,20 @@ pub data Decision { pass_id: Text, outcome: Outcome, start: u64, end: u64 }
 
 pub type Sweep = winners | lines
 
+pub spec fn tracked(pass_id: Str, window: Window, antenna: Int) -> Decision {
+  outcome = Outcome.tracked(window.station, antenna)
+  Decision { pass_id, outcome, start: window.start, end: window.end }
+}
+
+pub spec fn untracked(pass_id: Str, is_seen: Bool) -> Decision {
+  Decision { pass_id, outcome: if is_seen { :busy } else { :unseen }, start: 0, end: 0 }
+}
+
+// Picks one station's gear out of everyone's equipment. A station that's left out has the default.
+pub spec fn gear_of(equipment: Map<Text, Equipment>, station: Str) -> Equipment {
+  equipment.get(station) else Equipment {}
+}
+
 // Whether the station with this window is in the pass's line.
 pub spec fn is_in_line(roster: Roster, pass: TimedPass, window: Window) -> Bool {
   weight = roster.weight(window.station) else return false
@@ -33,7 +47,13 @@ pub spec fn stands_above(key: SharedKey, roster: Roster, pass_id: Str, a: Str, b
   )
 }
 
-pub spec fn goes_before(roster: Roster, a: TimedPass, b: TimedPass) -> Bool {
+pub spec fn is_ordered(roster: Roster, passes: [TimedPass]) -> Bool {
+  every j in 0..passes.size {
+    every i in 0..j { goes_before(roster, passes[i], passes[j]) }
+  }
+}
+
+spec fn goes_before(roster: Roster, a: TimedPass, b: TimedPass) -> Bool {
   if a.priority != b.priority { return a.priority > b.priority }
   (a_start, b_start) = (first_start(roster, a), first_start(roster, b))
   if a_start != b_start { return a_start < b_start }
@@ -94,8 +114,7 @@ pub spec fn offered_to_preferred(
   window = pass.windows.first_where(window => window.station == pass.preferred) else return made
   antenna = lowest_antenna(federation, made, window)
   if antenna == 0 or not is_in_line(federation.roster, pass, window) { return made }
-  outcome = Outcome.tracked(window.station, antenna)
-  made + [Decision { pass_id: pass.id, outcome, start: window.start, end: window.end }]
+  made + [tracked(pass.id, window, antenna)]
 }
 
 pub spec fn offered(
@@ -109,15 +128,12 @@ pub spec fn offered(
   if any decision in made { decision.pass_id == pass.id } { return made }
   if pass.windows.first_where(window => takes(federation, made, pass, sweep, window))
       is some(window) {
-    outcome = Outcome.tracked(window.station, lowest_antenna(federation, made, window))
-    return made + [Decision { pass_id: pass.id, outcome, start: window.start, end: window.end }]
+    return made + [tracked(pass.id, window, lowest_antenna(federation, made, window))]
   }
 
   if sweep == :winners { return made }
   is_seen = any window in pass.windows { is_in_line(federation.roster, pass, window) }
-  made + [
-    Decision { pass_id: pass.id, outcome: if is_seen { :busy } else { :unseen }, start: 0, end: 0 },
-  ]
+  made + [untracked(pass.id, is_seen)]
 }
 
 // Whether this window's station takes the pass. In sweep 1, nobody may be ahead of it in line. In
@@ -142,7 +158,7 @@ pub spec fn takes(
 
 // Returns 0 if the window's station has no room.
 pub spec fn lowest_antenna(federation: Federation, made: [Decision], window: Window) -> Int {
-  lowest_free(federation, made, window, gear_of(federation, window.station).antennas)
+  lowest_free(federation, made, window, gear_of(federation.equipment, window.station).antennas)
 }
 
 spec fn lowest_free(federation: Federation, made: [Decision], window: Window, count: Int) -> Int {
@@ -162,7 +178,7 @@ pub spec fn is_free(
   window: Window,
   antenna: Int,
 ) -> Bool {
-  gear = gear_of(federation, window.station)
+  gear = gear_of(federation.equipment, window.station)
   until = window.end + gear.turnaround
   (every down in gear.downtimes {
     down.antenna != antenna or down.end <= window.start or until <= down.start
@@ -172,8 +188,4 @@ pub spec fn is_free(
         other.end + gear.turnaround <= window.start or until <= other.start
       }
     }
-}
-
-pub spec fn gear_of(federation: Federation, station: Str) -> Equipment {
-  federation.equipment.get(station) else Equipment {}
 }

@@ -29,7 +29,7 @@ fn timed_pass(shape: Shape, has_preference: Bool, number: Int) -> TimedPass {
   pass
 }
 
-fn equipment_of(shape: Shape, station: Int) -> Equipment {
+fn gear_of(shape: Shape, station: Int) -> Equipment {
   var gear = Equipment { antennas: 64, turnaround: 60 }
   if shape == :backwards and station == 0 {
     for i in reverse 0..pass_count {
@@ -97,7 +97,7 @@ fn plan_and_check(shape: Shape, has_preferences: Bool) {
   for station in 0..stations {
     is_heavy = shape == :backwards and station == 0
     roster.add(name(station), if is_heavy { u64.max_value() } else { u64(1 + station % 5) })
-    equipment[name(station)] = equipment_of(shape, station)
+    equipment[name(station)] = gear_of(shape, station)
   }
 
   passes = List.filled_by(pass_count, number => timed_pass(shape, has_preferences, number))
