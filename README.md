@@ -214,6 +214,6 @@ The plan for a given input must never change either. Stations need the same pref
 2. **Room.** A pass occupies an antenna from its window's start until its end plus the station's turnaround, a sum that's exact even beyond 64 bits. The next may begin on that very second. A downtime is over on the second that it ends. A station takes a pass on its lowest-numbered antenna that's neither occupied nor down during any of that time, including the turnaround. If there's none, it has no room.
 3. **Order.** Passes are ordered by priority, highest first. Then they go by earliest start at any station on the roster, even one of zero weight, and then by the bytes of their ids. A preference doesn't move a pass in this order.
 4. **Sweeps.** Each priority is finished before the next, in two sweeps:
-   1. Each pass, in order, goes to its preferred station, if it names one that's in its line and has room. Otherwise it goes to its lottery winner, if that has room. A preference that can't be met is passed over, and never displaces a pass that's already booked.
-   2. Each pass left over, in order, goes to the first station in its line that has room, whatever it prefers. If none has, the pass is *busy*, or *unseen* if its line is empty.
-5. **Retiring.** The station comes off the plan's roster. The passes that it was to track are offered again in their original order, as in sweep 2, with lines from the smaller roster, which a standby may now be in. Preferences play no part. Every other pass stays exactly as it was. So no pass is displaced, even by one of a higher priority, and a busy pass stays busy, whatever its line is now.
+   1. In the *first-choices sweep*, each pass, in order, goes to its preferred station, if it names one that's in its line and has room. Otherwise it goes to its lottery winner, if that has room. A preference that can't be met is passed over, and never displaces a pass that's already booked.
+   2. In the *whole-line sweep*, each pass left over, in order, goes to the first station in its line that has room, whatever it prefers. If none has, the pass is *busy*, or *unseen* if its line is empty.
+5. **Retiring.** The station comes off the plan's roster. The passes that it was to track are offered again in their original order, as in the whole-line sweep, with lines from the smaller roster, which a standby may now be in. Preferences play no part. Every other pass stays exactly as it was. So no pass is displaced, even by one of a higher priority, and a busy pass stays busy, whatever its line is now.

@@ -1,14 +1,14 @@
 // What a plan has decided so far, and the two sweeps that add to it.
 import ./asking { line_of }
-import ./lemmas/offers { offer_follows_line }
+import ./lemmas/offers { first_choices_offer_follows_line, whole_line_offer_follows_line }
 import ./outcome { Outcome }
 import ./pass_lottery { Roster }
 import ./plan_input {
   Equipment, PlanError, TimedPass, Window, are_valid_passes, are_valid_windows, is_valid_gear,
 }
 import ./published/plan_steps {
-  Decision, Federation, gear_of, is_free, is_in_line, lowest_antenna, offered, offered_to_preferred,
-  swept, tracked, untracked, without_station,
+  Decision, Federation, gear_of, is_free, is_in_line, lowest_antenna, offered_to_first_choices,
+  offered_to_whole_line, swept, tracked, untracked, without_station,
 }
 import ./shared_key { SharedKey }
 import ./station { Booking, Station, has_room, is_full }
@@ -113,79 +113,77 @@ pub fn Ledger.plan_priority(edit self, passes: [TimedPass]) {
   proved require every pass in passes { not @outcomes.has(pass.id) }
   claim @extends(old self) and @adds_only(old self, passes)
   claim every pass in passes { @is_settled(pass) }
-  claim @decisions
-    == swept(@federation(), swept(@federation(), old @decisions, passes, :winners), passes, :lines)
+  claim @decisions == swept(
+    @federation(),
+    swept(@federation(), old @decisions, passes, :first_choices),
+    passes,
+    :whole_line,
+  )
 
-  @offer_to_first_choices(passes)
+  @sweep_first_choices(passes)
   spec halfway = self
-  @offer_down_lines(passes)
+  @sweep_whole_line(passes)
   proof @keeps_settled(halfway, passes)
 }
 
-// Sweep 1, which asks each pass's preferred station and then its lottery winner.
-fn Ledger.offer_to_first_choices(edit self, passes: [TimedPass]) {
+// The first-choices sweep, which asks each pass's preferred station and then its lottery winner.
+fn Ledger.sweep_first_choices(edit self, passes: [TimedPass]) {
   proved require are_valid_passes(passes)
   proved require every pass in passes { not @outcomes.has(pass.id) }
   claim @extends(old self) and @adds_only(old self, passes)
   claim every pass in passes { not @outcomes.has(pass.id) or @is_settled(pass) }
-  claim @decisions == swept(@federation(), old @decisions, passes, :winners)
+  claim @decisions == swept(@federation(), old @decisions, passes, :first_choices)
 
   for at, pass in passes {
     // So far, it has done just what the published sweep does.
-    invariant @decisions == swept(@federation(), old @decisions, passes[..at], :winners)
+    invariant @decisions == swept(@federation(), old @decisions, passes[..at], :first_choices)
     invariant @extends(old self) and @adds_only(old self, passes[..at])
     invariant every done in passes[..at] { not @outcomes.has(done.id) or @is_settled(done) }
 
     spec earlier = self
-    @offer_to_first_choice(pass)
+    @offer_to_first_choices(pass)
     proof @keeps_settled(earlier, passes[..at])
   }
 }
 
-fn Ledger.offer_to_first_choice(edit self, pass: TimedPass) {
+fn Ledger.offer_to_first_choices(edit self, pass: TimedPass) {
   proved require are_valid_windows(pass.windows) and not @outcomes.has(pass.id)
   claim @extends(old self) and @adds_only(old self, [pass])
   claim not @outcomes.has(pass.id) or @is_settled(pass)
-  claim @decisions == offered(
-    @federation(),
-    offered_to_preferred(@federation(), old @decisions, pass),
-    pass,
-    :winners,
-  )
+  claim @decisions == offered_to_first_choices(@federation(), old @decisions, pass)
+
+  line = line_of(@key, @roster, pass)
+  proof first_choices_offer_follows_line(@federation(), @decisions, pass, line)
 
   // The preferred station has to be in line, or a standby could take a pass from the others.
-  line = line_of(@key, @roster, pass)
   if line.first_where(window => window.station == pass.preferred) is some(preferred) {
     if @offer(pass.id, preferred) { return }
   }
 
-  prove offered_to_preferred(@federation(), old @decisions, pass) == @decisions
-  proof offer_follows_line(@federation(), @decisions, pass, :winners, line, 0)
   winner = line.first() else return
-  if @offer(pass.id, winner) { return }
-  proof offer_follows_line(@federation(), @decisions, pass, :winners, line, 1)
+  _ = @offer(pass.id, winner)
 }
 
-// Sweep 2, which gives an outcome to each of the passes that has none.
-pub fn Ledger.offer_down_lines(edit self, passes: [TimedPass]) {
+// The whole-line sweep, which gives an outcome to each of the passes that has none.
+pub fn Ledger.sweep_whole_line(edit self, passes: [TimedPass]) {
   proved require are_valid_passes(passes)
   claim @extends(old self) and @adds_only(old self, passes)
   claim every pass in passes { (old @outcomes).has(pass.id) or @is_settled(pass) }
-  claim @decisions == swept(@federation(), old @decisions, passes, :lines)
+  claim @decisions == swept(@federation(), old @decisions, passes, :whole_line)
 
   for at, pass in passes {
-    invariant @decisions == swept(@federation(), old @decisions, passes[..at], :lines)
+    invariant @decisions == swept(@federation(), old @decisions, passes[..at], :whole_line)
     invariant @extends(old self) and @adds_only(old self, passes[..at])
     invariant every done in passes[..at] { (old @outcomes).has(done.id) or @is_settled(done) }
 
-    if not @outcomes.has(pass.id) { @offer_down_line(pass) }
+    if not @outcomes.has(pass.id) { @offer_to_whole_line(pass) }
   }
 }
 
-fn Ledger.offer_down_line(edit self, pass: TimedPass) {
+fn Ledger.offer_to_whole_line(edit self, pass: TimedPass) {
   proved require are_valid_windows(pass.windows) and not @outcomes.has(pass.id)
   claim @extends(old self) and @adds_only(old self, [pass]) and @is_settled(pass)
-  claim @decisions == offered(@federation(), old @decisions, pass, :lines)
+  claim @decisions == offered_to_whole_line(@federation(), old @decisions, pass)
 
   line = line_of(@key, @roster, pass)
   for at, window in line {
@@ -194,11 +192,11 @@ fn Ledger.offer_down_line(edit self, pass: TimedPass) {
     invariant @decisions == old @decisions
     invariant every asked in line[..at] { lowest_antenna(@federation(), @decisions, asked) == 0 }
 
-    proof offer_follows_line(@federation(), @decisions, pass, :lines, line, at)
+    proof whole_line_offer_follows_line(@federation(), @decisions, pass, line, at)
     if @offer(pass.id, window) { return }
   }
 
-  proof offer_follows_line(@federation(), @decisions, pass, :lines, line, line.size)
+  proof whole_line_offer_follows_line(@federation(), @decisions, pass, line, line.size)
   @decisions = proof_only(@decisions + [untracked(pass.id, is_seen: line.size > 0)])
   @outcomes[pass.id] = if line.is_empty() { :unseen } else { :busy }
 }

@@ -119,8 +119,12 @@ pub fn Plan.retire(edit self, station: Str) fails PlanError {
   })
 
   claim if succeeds {
-    @ledger.decisions
-      == swept(@ledger.federation(), without_station(before.decisions, station), @passes, :lines)
+    @ledger.decisions == swept(
+      @ledger.federation(),
+      without_station(before.decisions, station),
+      @passes,
+      :whole_line,
+    )
   }
 
   @ledger.withdraw(station)
@@ -133,7 +137,7 @@ pub fn Plan.retire(edit self, station: Str) fails PlanError {
   }
 
   spec withdrawn = @ledger
-  @ledger.offer_down_lines(@passes)
+  @ledger.sweep_whole_line(@passes)
   proof @ledger.keeps_settled(withdrawn, @passes)
 }
 

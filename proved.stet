@@ -317,7 +317,7 @@ pub fn retirements_agree(edit ours: Plan, edit theirs: Plan, station: Str) {
     kept,
     ours.passes,
     theirs.passes,
-    :lines,
+    :whole_line,
   )
 }
 
@@ -385,11 +385,12 @@ pub fn retirements_are_as_before(edit plan: Plan, station: Str) {
   spec kept = without_station((old plan).ledger.decisions, station)
 
   claim if succeeds {
-    plan.ledger.decisions == swept_as_before(plan.ledger.federation(), kept, plan.passes, :lines)
+    plan.ledger.decisions
+      == swept_as_before(plan.ledger.federation(), kept, plan.passes, :whole_line)
   }
 
   plan.retire(station)
-  proof preferences.sweeps_are_as_before(plan.ledger.federation(), kept, plan.passes, :lines)
+  proof preferences.sweeps_are_as_before(plan.ledger.federation(), kept, plan.passes, :whole_line)
 }
 
 // Changing any preferences gets no plan refused and moves no pass in the order. Nor does it change

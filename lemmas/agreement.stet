@@ -5,8 +5,9 @@ import ../pass_lottery { Roster }
 import ../plan { Plan }
 import ../plan_input { Equipment, TimedPass, Window, are_valid_windows }
 import ../published/plan_steps {
-  Decision, Federation, Sweep, first_start, gear_of, is_in_line, is_ordered, lowest_antenna,
-  offered, offered_to_preferred, planned, stands_above, swept, takes,
+  Decision, Federation, Sweep, first_start, gear_of, is_first_with_room, is_in_line, is_ordered,
+  is_winner_with_room, lowest_antenna, offered_to_first_choices, offered_to_whole_line, planned,
+  stands_above, swept,
 }
 
 pub spec fn same_items<T: Exact>(a: [T], b: [T]) -> Bool {
@@ -109,30 +110,27 @@ proof fn antennas_agree(ours: Federation, theirs: Federation, made: [Decision], 
   claim lowest_antenna(ours, made, window) == lowest_antenna(theirs, made, window)
 }
 
-// Nor do they in `offered`, which is all of sweep 2.
-proof fn offers_agree(
+// Alike passes have the same line, with the same room at each station in it.
+proof fn lines_agree(
   ours: Federation,
   theirs: Federation,
   made: [Decision],
   a: TimedPass,
   b: TimedPass,
-  sweep: Sweep,
 ) {
   require same_federation(ours, theirs), are_alike(a, b)
 
-  claim offered(ours, made, a, sweep) == offered(theirs, made, b, sweep)
-
-  prove every window in a.windows {
+  claim every window in a.windows {
     lowest_antenna(ours, made, window) == lowest_antenna(theirs, made, window)
   } by {
     antennas_agree(ours, theirs, made, window)
   }
 
-  prove every window in a.windows {
+  claim every window in a.windows {
     is_in_line(ours.roster, a, window) == is_in_line(theirs.roster, b, window)
   }
 
-  prove every x in a.windows {
+  claim every x in a.windows {
     every y in a.windows {
       stands_above(ours.key, ours.roster, a.id, x.station, y.station)
           == stands_above(theirs.key, theirs.roster, b.id, x.station, y.station)
@@ -140,16 +138,9 @@ proof fn offers_agree(
           and stands_above(ours.key, ours.roster, a.id, y.station, x.station))
     }
   }
-
-  prove every window in a.windows {
-    takes(ours, made, a, sweep, window) == takes(theirs, made, b, sweep, window)
-  }
-
-  prove a.windows.first_where(window => takes(ours, made, a, sweep, window))
-    == b.windows.first_where(window => takes(theirs, made, b, sweep, window))
 }
 
-proof fn preferences_agree(
+proof fn first_choices_offers_agree(
   ours: Federation,
   theirs: Federation,
   made: [Decision],
@@ -158,13 +149,39 @@ proof fn preferences_agree(
 ) {
   require same_federation(ours, theirs), same_pass(a, b), are_valid_windows(a.windows)
 
-  claim offered_to_preferred(ours, made, a) == offered_to_preferred(theirs, made, b)
+  claim offered_to_first_choices(ours, made, a) == offered_to_first_choices(theirs, made, b)
 
+  lines_agree(ours, theirs, made, a, b)
   prove a.windows.first_where(window => window.station == a.preferred)
     == b.windows.first_where(window => window.station == b.preferred)
 
-  window = a.windows.first_where(window => window.station == a.preferred) else return
-  antennas_agree(ours, theirs, made, window)
+  prove every window in a.windows {
+    is_winner_with_room(ours, made, a, window) == is_winner_with_room(theirs, made, b, window)
+  }
+
+  prove a.windows.first_where(window => is_winner_with_room(ours, made, a, window))
+    == b.windows.first_where(window => is_winner_with_room(theirs, made, b, window))
+}
+
+// The whole-line sweep takes no notice of preferences, so the passes only need to be alike.
+proof fn whole_line_offers_agree(
+  ours: Federation,
+  theirs: Federation,
+  made: [Decision],
+  a: TimedPass,
+  b: TimedPass,
+) {
+  require same_federation(ours, theirs), are_alike(a, b)
+
+  claim offered_to_whole_line(ours, made, a) == offered_to_whole_line(theirs, made, b)
+
+  lines_agree(ours, theirs, made, a, b)
+  prove every window in a.windows {
+    is_first_with_room(ours, made, a, window) == is_first_with_room(theirs, made, b, window)
+  }
+
+  prove a.windows.first_where(window => is_first_with_room(ours, made, a, window))
+    == b.windows.first_where(window => is_first_with_room(theirs, made, b, window))
 }
 
 pub proof fn sweeps_agree(
@@ -185,11 +202,8 @@ pub proof fn sweeps_agree(
   last = a.size - 1
   sweeps_agree(ours, theirs, made, a[..last], b[..last], sweep)
   earlier = swept(ours, made, a[..last], sweep)
-  preferences_agree(ours, theirs, earlier, a[last], b[last])
-  offers_agree(ours, theirs, earlier, a[last], b[last], sweep)
-
-  // In sweep 1, the winner's offer follows the preferred station's.
-  offers_agree(ours, theirs, offered_to_preferred(ours, earlier, a[last]), a[last], b[last], sweep)
+  first_choices_offers_agree(ours, theirs, earlier, a[last], b[last])
+  whole_line_offers_agree(ours, theirs, earlier, a[last], b[last])
 }
 
 pub proof fn priorities_agree(
@@ -208,15 +222,9 @@ pub proof fn priorities_agree(
   first = a.find_where(pass => pass.priority == last.priority) else return
   priorities_agree(ours, theirs, a[..first], b[..first])
   higher = planned(ours, a[..first])
-  sweeps_agree(ours, theirs, higher, a[first..], b[first..], :winners)
-  sweeps_agree(
-    ours,
-    theirs,
-    swept(ours, higher, a[first..], :winners),
-    a[first..],
-    b[first..],
-    :lines,
-  )
+  sweeps_agree(ours, theirs, higher, a[first..], b[first..], :first_choices)
+  halfway = swept(ours, higher, a[first..], :first_choices)
+  sweeps_agree(ours, theirs, halfway, a[first..], b[first..], :whole_line)
 }
 
 pub proof fn bookings_agree(ours: Ledger, theirs: Ledger, station: Str) {

@@ -55,8 +55,8 @@ fn Model.new(inputs: Inputs, carried: [Carried] = []) -> Model {
   priorities.dedup()
   for priority in priorities {
     passes = ordered.filter(pass => pass.priority == priority)
-    left_over = passes.filter(pass => not model.sweep_one(pass))
-    for pass in left_over { model.sweep_two(pass) }
+    left_over = passes.filter(pass => not model.offer_to_first_choices(pass))
+    for pass in left_over { model.offer_to_whole_line(pass) }
   }
 
   model
@@ -100,7 +100,7 @@ fn Model.offer(edit self, pass: TimedPass, stations: [Text]) -> Bool {
   false
 }
 
-fn Model.sweep_one(edit self, pass: TimedPass) -> Bool {
+fn Model.offer_to_first_choices(edit self, pass: TimedPass) -> Bool {
   line = @line(pass)
   if pass.preferred is some(station) and line.has(station) and @offer(pass, [station]) {
     return true
@@ -109,7 +109,7 @@ fn Model.sweep_one(edit self, pass: TimedPass) -> Bool {
   @offer(pass, line.first_items(1))
 }
 
-fn Model.sweep_two(edit self, pass: TimedPass) {
+fn Model.offer_to_whole_line(edit self, pass: TimedPass) {
   line = @line(pass)
   if line.is_empty() { @unseen.push(pass.id) }
   _ = @offer(pass, line)
@@ -119,7 +119,7 @@ fn Model.retire(edit self, station: Str) {
   @roster.remove(station)
   freed = @taken.filter(each => each.station == station).map(each => each.booking.pass_id)
   @taken.retain(each => each.station != station)
-  for pass in @ordered.filter(pass => freed.has(pass.id)) { @sweep_two(pass) }
+  for pass in @ordered.filter(pass => freed.has(pass.id)) { @offer_to_whole_line(pass) }
 }
 
 fn Model.outcome(self, id: Str) -> Outcome {

@@ -67,7 +67,7 @@ test "a preference doesn't jump the order" {
   expect plan.outcome(at_svalbard) == :tracked("svalbard", 1)
 }
 
-test "the winner is still asked in sweep 1" {
+test "the winner is still asked in the first-choices sweep" {
   passes = [preferring("kiruna", seen_by(two, "p1", 0, 600)), seen_by(["svalbard"], "p5", 300, 900)]
   plan = plan_of(passes, equip(["kiruna"], down))
   expect plan.outcome("p1") == :tracked("svalbard", 1)
