@@ -1,9 +1,11 @@
 // Lets ground stations agree, without talking, on which of them takes each contested pass. A
 // Roster picks a pass's winner, and a Plan shares out many passes around busy antennas.
 //
-// This file only lists the public names. The code of each file below rests only on those before it:
+// This file only lists the public names. Each file's code rests only on those before it here:
 // - the lottery: shared_key, delay, ticket, roster
 // - plans: plan_input, outcome, timeline, station, asking, ledger, plan
+//
+// Their claims hold them to the frozen steps in published/. proved.stet leads to the other rules.
 
 pub module
 
