@@ -87,27 +87,8 @@ pub proof fn orders_agree(
   if ours.size == 0 or theirs.size == 0 { return }
 
   // Alike passes have the same earliest start, so the same one comes last in both lists.
-  (our_last, their_last) = (ours[ours.size - 1], theirs[theirs.size - 1])
-  prove every b in theirs {
-    if are_alike(our_last, b) {
-      first_start(our_roster, our_last) == first_start(their_roster, b)
-    }
-  }
-
-  prove every a in ours {
-    if are_alike(a, their_last) {
-      first_start(our_roster, a) == first_start(their_roster, their_last)
-    }
-  }
-
-  prove are_alike(our_last, their_last)
+  prove are_alike(ours[ours.size - 1], theirs[theirs.size - 1])
   orders_agree(our_roster, their_roster, ours[..ours.size - 1], theirs[..theirs.size - 1])
-}
-
-proof fn antennas_agree(ours: Federation, theirs: Federation, made: [Decision], window: Window) {
-  require same_federation(ours, theirs)
-
-  claim lowest_antenna(ours, made, window) == lowest_antenna(theirs, made, window)
 }
 
 // Alike passes have the same line, with the same room at each station in it.
@@ -122,8 +103,6 @@ proof fn lines_agree(
 
   claim every window in a.windows {
     lowest_antenna(ours, made, window) == lowest_antenna(theirs, made, window)
-  } by {
-    antennas_agree(ours, theirs, made, window)
   }
 
   claim every window in a.windows {
